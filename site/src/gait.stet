@@ -1,6 +1,4 @@
-// What a gait is, and when a ball has earned one.
-
-pub const repeats_needed = 8
+// What a gait is, and when two lists of jumps are the same one.
 
 // Six treads are half an octave, which the ear could take for a fall as easily as for a rise.
 pub const longest_jump = 5
