@@ -1,0 +1,121 @@
+// One ball on the stair, as time passes. Its verdict is known from the start, but is kept back
+// until the ball has made every hop that leads to it.
+import ./gait { Jump }
+import ./hops { Hop, first_hop }
+import ./repeats { has_earned }
+import ./throws { Ball, Throw }
+import ./trials { Trial, Verdict }
+
+// How long the trail behind a ball is, and how long a ball that has stumbled takes to fall away.
+const trail_seconds = 1.6
+const fall_seconds = 1.2
+
+// A point over the straightened stair, in treads along it and risers up.
+pub data Place { along: F64, height: F64 }
+
+// A ball met the stair, at some time since the last frame.
+pub data Touch { ball: Ball, tread: Int, seconds_ago: F64, is_stumble: Bool }
+
+// A hop that left `tread` when its flight's clock read `began`.
+data Arc { hop: Hop, tread: Int, began: F64 }
+
+fn Arc.place_at(self, clock: F64) -> Place {
+  seconds = clock - @began
+  Place {
+    along: F64(@tread) + @hop.distance_at(seconds),
+    height: F64(@tread) + @hop.height_at(seconds),
+  }
+}
+
+pub type Flight {
+  pub readonly throw: Throw,
+  trial: Trial,
+  arc: Arc,
+  earlier_arcs: List<Arc> = [],
+  landings: Size = 0,
+  clock: F64,
+  stumbled_at: F64? = none,
+}
+  claim @trial == Trial(@throw)
+
+// The ball leaves the middle of `tread` after `delay` seconds.
+pub fn Flight.new(throw: Throw, tread: Int, delay: F64 = 0.0) -> Flight {
+  arc = Arc { hop: first_hop(throw), tread, began: 0.0 }
+  Flight { throw, trial: Trial(throw), arc, clock: -delay }
+}
+
+pub fn Flight.advance(edit self, seconds: F64) -> List<Touch> {
+  @clock += seconds
+  var touches = List<Touch>()
+  while @stumbled_at is none {
+    ending = @arc.hop.ending()
+    ended = @arc.began + ending.seconds
+    if @clock < ended { break }
+
+    match ending.outcome {
+      :lands(jump, next) => @begin(Arc { hop: next, tread: @arc.tread + jump, began: ended })
+      :stumbles(_) => @stumbled_at = ended
+    }
+
+    touches.push(Touch {
+      ball: @throw.ball,
+      tread: @arc.tread,
+      seconds_ago: @clock - ended,
+      is_stumble: @stumbled_at is not none,
+    })
+  }
+
+  touches
+}
+
+fn Flight.begin(edit self, arc: Arc) {
+  @earlier_arcs.retain(it => it.began + it.hop.ending().seconds > arc.began - trail_seconds)
+  @earlier_arcs.push(replace(edit @arc, arc))
+  @landings += 1
+}
+
+// The jumps that have been made so far, as far as the verdict.
+pub fn Flight.jumps(self) -> [Jump] { @trial.jumps[..min(@landings, @trial.jumps.size)] }
+
+pub fn Flight.verdict(self) -> Verdict? {
+  // A gait isn't announced until its eight repeats have been played out.
+  claim if result is some(:settled(gait)) { has_earned(@jumps(), gait) }
+  claim if result is some(verdict) { verdict == Trial(@throw).verdict }
+
+  is_due = match @trial.verdict {
+    :settled(_) => @landings >= @trial.jumps.size
+    :stumbled(_) => @has_stumbled()
+  }
+
+  if is_due { @trial.verdict } else { none }
+}
+
+pub fn Flight.has_started(self) -> Bool { @clock >= 0.0 }
+
+pub fn Flight.has_stumbled(self) -> Bool { @stumbled_at is not none }
+
+// This goes from 0 at a stumble to 1 when the ball is out of sight.
+pub fn Flight.fallen(self) -> F64 {
+  stumbled_at = @stumbled_at else return 0.0
+  min((@clock - stumbled_at) / fall_seconds, 1.0)
+}
+
+// Where the ball is, or where it stumbled.
+pub fn Flight.place(self) -> Place { @arc.place_at(@stumbled_at else @clock) }
+
+// Where the ball has been lately, oldest first. Each landing is among these places, so that a line
+// through them meets the treads.
+pub fn Flight.trail(self, points_per_hop: Int) -> List<Place> {
+  var places = List<Place>()
+  for arc in @earlier_arcs + [@arc] {
+    from = max(arc.began, @clock - trail_seconds)
+    to = min(arc.began + arc.hop.ending().seconds, @clock)
+    if from >= to { continue }
+
+    for step in 0..=points_per_hop {
+      places.push(arc.place_at(from + (to - from) * F64(step) / F64(points_per_hop)))
+    }
+  }
+
+  places
+}
