@@ -1,0 +1,32 @@
+main {
+  display: grid;
+  grid-template-columns: minmax(0, 1fr) clamp(22rem, 34vw, 32rem);
+  align-items: start;
+  background: var(--night);
+}
+
+/* The stair stays in view while the rest scrolls. */
+.stage {
+  position: sticky;
+  top: 0;
+  display: grid;
+  grid-template: minmax(0, 1fr) auto / minmax(0, 1fr);
+  height: 100dvh;
+  background: radial-gradient(ellipse 70% 60% at 50% 42%, #241d4a, var(--night));
+}
+
+.stage > header {
+  z-index: 1;
+  grid-area: 1 / 1;
+  align-self: start;
+  display: flex;
+  flex-wrap: wrap;
+  align-items: center;
+  justify-content: space-between;
+  gap: 0.25rem 1rem;
+  padding: 1.25rem 1.5rem;
+}
+
+h1 { margin: 0; font-size: 1.7rem; font-style: italic; font-weight: 400 }
+
+.scene { position: relative; grid-area: 1 / 1; margin: 1.5rem 0.5rem 0 }

@@ -1,0 +1,40 @@
+.stair {
+  position: absolute;
+  inset: 0;
+  width: 100%;
+  height: 100%;
+  user-select: none;
+
+  /* The tower has no foot, and fades into the night. */
+  mask-image: linear-gradient(black 82%, transparent);
+}
+
+polygon {
+  fill: currentColor;
+  stroke: currentColor;
+  stroke-linejoin: round;
+}
+
+text {
+  fill: rgb(16 12 36 / 0.62);
+  font: italic 21px var(--font-heading);
+  text-anchor: middle;
+  dominant-baseline: central;
+  text-rendering: geometricPrecision;
+}
+
+polyline {
+  fill: none;
+  stroke: currentColor;
+  stroke-width: 2.5;
+  stroke-opacity: 0.6;
+  stroke-linecap: round;
+  stroke-linejoin: round;
+}
+
+.shadow { fill: rgb(16 12 36 / 0.3) }
+.halo { fill: currentColor; fill-opacity: 0.14 }
+.body { fill: currentColor; stroke: rgb(16 12 36 / 0.5) }
+.faint { fill-opacity: 0.55 }
+.faint polyline { stroke-width: 1.5; stroke-opacity: 0.2 }
+.faint .halo { display: none }
