@@ -4,6 +4,9 @@
 
 :root {
   --night: #0e0b1f;
+  --dusk: #16122c;
+  --line: #2e2850;
+  --gold: #ffd98a;
   --font-heading: "Iowan Old Style", "Palatino Linotype", Palatino, Georgia, "Liberation Serif", serif;
 }
 

@@ -30,3 +30,14 @@ main {
 h1 { margin: 0; font-size: 1.7rem; font-style: italic; font-weight: 400 }
 
 .scene { position: relative; grid-area: 1 / 1; margin: 1.5rem 0.5rem 0 }
+
+.desk {
+  display: grid;
+  grid-template-columns: minmax(0, 1fr);
+  align-content: start;
+  gap: 1.75rem;
+  min-height: 100dvh;
+  padding: 1.4rem 1.5rem;
+  border-inline-start: 1px solid var(--line);
+  background: var(--dusk);
+}

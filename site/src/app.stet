@@ -1,5 +1,7 @@
+import ./readout_view { Readout }
 import ./stage
 import ./stair_view { BallPicture, StairPicture }
+import ./throw_view { ThrowPanel }
 
 view Page() {
   <main class="dark">
@@ -9,9 +11,23 @@ view Page() {
       </header>
       <div class="scene">
         <StairPicture stair={stage.stair}>
-          <BallPicture flight={stage.demo} camera={stage.stair.camera} hue={20}/>
+          <Balls/>
         </StairPicture>
       </div>
+      <Readout/>
     </section>
+    <div class="desk">
+      <ThrowPanel/>
+    </div>
   </main>
+}
+
+view Balls() {
+  camera = stage.stair.camera
+
+  if stage.demo is some(flight) { <BallPicture flight={flight} camera={camera}/> }
+  for i, flight in stage.hunt.others key i {
+    <BallPicture flight={flight} camera={camera} is_faint={true}/>
+  }
+  if stage.hunt.followed is some(flight) { <BallPicture flight={flight} camera={camera}/> }
 }

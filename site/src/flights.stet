@@ -35,6 +35,7 @@ pub type Flight {
   landings: Size = 0,
   clock: F64,
   stumbled_at: F64? = none,
+  left_at: F64? = none,
 }
   claim @trial == Trial(@throw)
 
@@ -99,6 +100,17 @@ pub fn Flight.fallen(self) -> F64 {
   stumbled_at = @stumbled_at else return 0.0
   min((@clock - stumbled_at) / fall_seconds, 1.0)
 }
+
+// Starts to fade the ball out, if nothing has yet.
+pub fn Flight.leave(edit self) { @left_at = @left_at else @clock }
+
+pub fn Flight.opacity(self) -> F64 {
+  since = @stumbled_at else @left_at else return 1.0
+  faded = min((@clock - since) / fall_seconds, 1.0)
+  1.0 - faded * faded
+}
+
+pub fn Flight.is_gone(self) -> Bool { @opacity() <= 0.0 }
 
 // Where the ball is, or where it stumbled.
 pub fn Flight.place(self) -> Place { @arc.place_at(@stumbled_at else @clock) }

@@ -1,5 +1,6 @@
 // Draws the stair and the balls on it.
 import ./flights { Flight, Place }
+import ./guide { identify }
 import ./perspective { Camera, Point, middle_radius, svg_points }
 import ./stair { Stair, Tread }
 import ./tones { note_name }
@@ -54,18 +55,23 @@ fn ball_point(flight: Flight, camera: Camera) -> Point {
   Point { x: point.x, y: point.y + fallen * (300.0 * fallen - 260.0) }
 }
 
-pub view BallPicture(flight: Flight, camera: Camera, hue: Int, is_faint: Bool = false) {
+pub view BallPicture(flight: Flight, camera: Camera, is_faint: Bool = false) {
   place = flight.place()
   point = ball_point(flight, camera)
-  fallen = flight.fallen()
-  radius = (13.0 + 2.0 * camera.nearness(place.along)) * (1.0 - 0.6 * fallen)
+  radius = (13.0 + 2.0 * camera.nearness(place.along)) * (1.0 - 0.6 * flight.fallen())
   shadow = camera.project(Place { along: place.along, height: place.along.floor() })
+
+  // A ball is ivory until it earns the color of its gait.
+  (lightness, chroma, hue) = match flight.verdict() {
+    some(:settled(gait)) => (80, 0.15, identify(gait).hue())
+    else => (96, 0.02, 90)
+  }
 
   <g
     class="ball"
     class.faint={is_faint}
-    style.color="oklch(80% 0.15 {hue})"
-    opacity={1.0 - fallen * fallen}
+    style.color="oklch({lightness}% {chroma} {hue})"
+    opacity={flight.opacity()}
   >
     if not flight.has_stumbled() {
       <ellipse class="shadow" cx={shadow.x} cy={shadow.y} rx={radius} ry={radius / 2.2}/>

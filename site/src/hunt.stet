@@ -1,0 +1,52 @@
+// The balls that the listener has thrown. The page follows the latest, and earlier ones carry on
+// until they have a verdict, so that throwing again doesn't lose a gait that was nearly there.
+import ./flights { Flight, Touch }
+import ./throws { Throw }
+
+// Beyond this many, the oldest ball is taken off the stair to keep the picture smooth.
+const most_others = 40
+
+pub type Hunt { pub readonly followed: Flight? = none, pub readonly others: List<Flight> = [] }
+
+// What happened during one frame. `decided` has the throws that have just had their verdicts.
+pub data News {
+  followed_touches: List<Touch> = [],
+  other_touches: List<Touch> = [],
+  decided: List<Throw> = [],
+}
+
+pub fn Hunt.new() -> Hunt { Hunt {} }
+
+pub fn Hunt.launch(edit self, throw: Throw, tread: Int) {
+  @stop_following()
+  @followed = Flight(throw, tread)
+}
+
+pub fn Hunt.stop_following(edit self) {
+  if @followed.take() is some(flight) { @others.push(flight) }
+}
+
+pub fn Hunt.advance(edit self, seconds: F64) -> News {
+  var news = News {}
+  if edit @followed is some(flight) {
+    news.followed_touches = advance_one(edit flight, seconds, edit news.decided)
+  }
+
+  for edit flight in @others {
+    touches = advance_one(edit flight, seconds, edit news.decided)
+    news.other_touches.extend(touches)
+    if flight.verdict() is not none { flight.leave() }
+  }
+
+  @others.retain(flight => not flight.is_gone())
+  @others.remove_range(0, max(@others.size - most_others, 0))
+  news
+}
+
+fn advance_one(edit flight: Flight, seconds: F64, edit decided: List<Throw>) -> List<Touch> {
+  was_open = flight.verdict() is none
+  touches = flight.advance(seconds)
+  if was_open and flight.verdict() is not none { decided.push(flight.throw) }
+
+  touches
+}

@@ -1,0 +1,48 @@
+// The controls for setting a throw and making it.
+import ./aim
+import ./stage
+import ./throws { Ball, most_lift, most_push }
+
+pub view ThrowPanel() {
+  <section aria-labelledby="throw-title">
+    <header>
+      <h2 id="throw-title">"Set a throw"</h2>
+      <div class="segmented" role="group" aria-label="Ball">
+        for ball in Ball.all {
+          <button aria-pressed={ball == aim.throw.ball} on.click={aim.set_ball(ball)}>
+            {ball.label}
+          </button>
+        }
+      </div>
+    </header>
+    <Sliders/>
+    <div class="buttons">
+      <button class="primary" on.click={stage.launch(aim.throw)}>"Throw"</button>
+    </div>
+  </section>
+}
+
+view Sliders() {
+  <div class="sliders">
+    <label for="push">"Push"</label>
+    <input
+      id="push"
+      type="range"
+      min="1"
+      max={most_push}
+      value={aim.throw.push}
+      on.input={aim.set_push(value)}
+    />
+    <span class="number">"{aim.throw.push}"</span>
+    <label for="lift">"Lift"</label>
+    <input
+      id="lift"
+      type="range"
+      min="1"
+      max={most_lift}
+      value={aim.throw.lift}
+      on.input={aim.set_lift(value)}
+    />
+    <span class="number">"{aim.throw.lift}"</span>
+  </div>
+}
