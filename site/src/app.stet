@@ -1,7 +1,11 @@
 import ./readout_view { Readout }
+import ./speaker { Speaker }
 import ./stage
 import ./stair_view { BallPicture, StairPicture }
+import ./synthesizer { Synthesizer }
 import ./throw_view { ThrowPanel }
+
+with Speaker = Synthesizer {}
 
 view Page() {
   <main class="dark">

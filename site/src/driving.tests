@@ -1,5 +1,6 @@
 // Steps that the page tests share.
 import test_tabs { BrowserTab, css, open_tab }
+import ./speaker { Sound, Speaker }
 import ./throws { Throw }
 
 // Few frames make long waits quick, and change nothing that happens.
@@ -17,3 +18,19 @@ pub fn make_throw(tab: BrowserTab, throw: Throw) {
 }
 
 pub fn readout(tab: BrowserTab) -> List<Text> { tab.texts(css(".readout h2, .readout p")) }
+
+pub data FakeSpeaker {}
+
+pub FakeSpeaker is Speaker {
+  fn wake(self) {}
+
+  fn play(self, _sound: Sound) {}
+}
+
+pub fn sounds_heard() -> List<Sound> { Speaker.play.calls.map(call => call.args.sound) }
+
+// How far up each tone is from the one before it.
+pub fn semitones_climbed(sounds: [Sound]) -> List<Int> {
+  notes = sounds.filter_map(sound => if sound.voice is :tone(note, _) { some(note) } else { none })
+  List.filled_by(max(notes.size - 1, 0), i => (notes[i + 1] - notes[i]).floor_mod(12))
+}

@@ -1,9 +1,11 @@
 // The state of everything that moves, and the clock that moves it.
 import ./aim { opening_throw }
-import ./flights { Flight }
+import ./flights { Flight, Touch }
 import ./hunt { Hunt }
+import ./speaker { Sound, Speaker }
 import ./stair { Stair }
 import ./throws { Throw }
+import ./tones { note_of }
 
 // How many of the stair's seconds pass in one of the listener's.
 const tempo = 1.5
@@ -15,6 +17,7 @@ pub var hunt = Hunt()
 pub var demo: Flight? = Flight(opening_throw, Stair().throwing_tread())
 
 pub fn launch(throw: Throw) {
+  Speaker.wake()
   @demo = none
   @hunt.launch(throw, @stair.throwing_tread())
 }
@@ -37,7 +40,21 @@ fn advance(seconds: F64) {
   }
 
   news = @hunt.advance(seconds)
-  for touch in news.other_touches + news.followed_touches {
+  ring(news.other_touches, 0.3 * share_of_volume(@hunt.others.size))
+  ring(news.followed_touches, 1.0)
+}
+
+// However many balls there are, together they're about as loud as one.
+fn share_of_volume(balls: Int) -> F64 { 1.0 / F64(max(balls, 1)).sqrt() }
+
+fn ring(touches: [Touch], volume: F64) {
+  for touch in touches {
     if not touch.is_stumble { @stair.strike(touch.tread) }
+    Speaker.play(Sound {
+      voice: if touch.is_stumble { :thud } else { :tone(note_of(touch.tread), touch.ball) },
+      volume,
+      pan: 0.6 * @stair.camera.sideways(F64(touch.tread) + 0.5),
+      seconds_late: touch.seconds_ago / tempo,
+    })
   }
 }
