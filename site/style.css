@@ -13,3 +13,6 @@
 body { background: var(--night) }
 
 h2 { margin: 0; font-size: 1.35rem; font-weight: 400 }
+
+/* News goes in the sky over the stair, where it covers no control. */
+.toasts { --toasts-inset: 4.5rem auto auto 1.5rem; width: 15rem }

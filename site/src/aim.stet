@@ -6,6 +6,8 @@ pub const opening_throw = Throw { ball: :rubber, push: 15, lift: 20 }
 
 pub var throw = opening_throw
 
+pub fn set(chosen: Throw) { @throw = chosen }
+
 pub fn set_ball(ball: Ball) { @throw.ball = ball }
 
 pub fn set_push(push: Push) { @throw.push = push }

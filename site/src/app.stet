@@ -1,3 +1,5 @@
+import widgets/toasts
+import ./collection_view { CollectionPanel }
 import ./readout_view { Readout }
 import ./speaker { Speaker }
 import ./stage
@@ -22,7 +24,9 @@ view Page() {
     </section>
     <div class="desk">
       <ThrowPanel/>
+      <CollectionPanel/>
     </div>
+    <toasts.ToastList/>
   </main>
 }
 

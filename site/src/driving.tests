@@ -1,4 +1,5 @@
 // Steps that the page tests share.
+import json
 import test_tabs { BrowserTab, css, open_tab }
 import ./speaker { Sound, Speaker }
 import ./throws { Throw }
@@ -7,6 +8,13 @@ import ./throws { Throw }
 pub fn open_page() -> BrowserTab {
   tab = open_tab("/")
   tab.set_frame_rate(5)
+  tab
+}
+
+// The page of someone who has already made these throws.
+pub fn open_page_with(throws: List<Throw>) -> BrowserTab {
+  tab = open_page()
+  tab.store(:local, "notebook", json.fill(`{"kept": ?, "tried": ?}`, throws, throws))
   tab
 }
 

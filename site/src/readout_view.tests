@@ -1,9 +1,10 @@
 import test_tabs { css, wait }
-import ./driving { make_throw, open_page, readout }
+import ./driving { FakeSpeaker, make_throw, open_page, readout }
 import ./samples { canter, trip }
+import ./speaker { Speaker }
 import ./throws { Throw }
 
-with test_tabs
+with test_tabs, Speaker = FakeSpeaker {}
 
 // At the usual tempo, the canter's 27th jump ends after 12.2 seconds, and its 26th after 11.7.
 test "the repeats are counted up, and the gait is named at the eighth" {

@@ -2,6 +2,7 @@
 import ./aim { opening_throw }
 import ./flights { Flight, Touch }
 import ./hunt { Hunt }
+import ./notebook
 import ./speaker { Sound, Speaker }
 import ./stair { Stair }
 import ./throws { Throw }
@@ -42,6 +43,7 @@ fn advance(seconds: F64) {
   news = @hunt.advance(seconds)
   ring(news.other_touches, 0.3 * share_of_volume(@hunt.others.size))
   ring(news.followed_touches, 1.0)
+  for throw in news.decided { notebook.record(throw) }
 }
 
 // However many balls there are, together they're about as loud as one.

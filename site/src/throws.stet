@@ -1,4 +1,5 @@
 // What the listener chooses. A throw is a few whole numbers, so it can be repeated exactly.
+import json { Json }
 
 // A ball keeps `bounce` of its speed at a landing. A tread is a springboard that's fixed at its
 // back, so it adds the most at its nose. Kicks are in risers a second.
@@ -19,6 +20,7 @@ pub type Push = Int where 1 <= it <= most_push
 pub type Lift = Int where 1 <= it <= most_lift
 
 pub data Throw { ball: Ball, push: Push, lift: Lift }
+pub Throw is Json
 
 pub fn Throw.label(self) -> Text { "{@ball.label}, push {@push}, lift {@lift}" }
 

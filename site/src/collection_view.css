@@ -1,0 +1,39 @@
+section { display: grid; gap: 0.75rem }
+
+header { display: flex; flex-wrap: wrap; align-items: center; gap: 0.5rem }
+
+h2 { flex: 1; white-space: nowrap }
+
+small { margin-inline-start: 0.2rem; color: var(--muted-foreground); font: 0.8rem var(--font-sans) }
+
+p { margin: 0 }
+
+.finds {
+  display: grid;
+  grid-template-columns: repeat(auto-fill, minmax(10.5rem, 1fr));
+  gap: 0.5rem;
+  margin: 0;
+  padding: 0;
+  list-style: none;
+}
+
+.finds:not(:has(li)) { display: none }
+
+.finds li {
+  position: relative;
+  display: grid;
+  gap: 0.15rem;
+  justify-items: start;
+  margin: 0;
+  padding: 0.6rem 0.7rem;
+  border: 1px solid var(--line);
+  border-radius: 0.7rem;
+  background: var(--night);
+  font-size: 0.76rem;
+}
+
+h3 { margin: 0; color: inherit; font-size: 1.1rem; font-weight: 400 }
+
+.finds .link { min-height: 1.5rem; font-size: inherit }
+
+path { fill: none; stroke: currentColor; stroke-width: 1.8; stroke-linecap: round; stroke-linejoin: round }

@@ -1,0 +1,54 @@
+// The collection, with a place for every gait in the field guide.
+import ./aim
+import ./collection { Find }
+import ./gait { Gait, spell }
+import ./guide { Species }
+import ./notebook
+import ./stage
+
+pub view CollectionPanel() {
+  <section aria-labelledby="collection-title">
+    <header>
+      <h2 id="collection-title">
+        "Collection " <small>"{notebook.collection.finds.size} of {Species.all.size}"</small>
+      </h2>
+    </header>
+    if notebook.collection.finds.is_empty() {
+      <p class="muted">"No gaits yet. Each one that you find is kept here, with its throw."</p>
+    }
+    <ul class="finds">
+      for species in Species.all {
+        if notebook.collection.get(species.gait()) is some(find) {
+          <Card species={species} find={find}/>
+        }
+      }
+    </ul>
+  </section>
+}
+
+view Card(species: Species, find: Find) {
+  fn throw_again() {
+    aim.set(find.throw)
+    stage.launch(find.throw)
+  }
+
+  <li style.color="oklch(80% 0.15 {species.hue()})">
+    <h3>{species.label} " " <small>{spell(find.gait.jumps)}</small></h3>
+    <Arcs gait={find.gait}/>
+    <p class="muted">{find.gait.rhythm()}</p>
+    <button class="link" title="Throw it again" on.click={throw_again()}>
+      {find.throw.label()}
+    </button>
+  </li>
+}
+
+// One round of the gait, and a fainter second one to show that it goes on.
+view Arcs(gait: Gait) {
+  round =
+    gait.jumps.map(jump => "q{Int(jump) * 5} {-8 - Int(jump) * 8} {Int(jump) * 10} 0").join(" ")
+
+  <svg viewBox="0 0 184 28" aria-hidden="true">
+    <path d="M2 26 {round} {round}" opacity="0.3"/>
+    <path class="round" d="M2 26 {round}"/>
+  </svg>
+}

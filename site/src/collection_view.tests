@@ -1,0 +1,66 @@
+import test_tabs { css, wait }
+import ./driving { FakeSpeaker, make_throw, open_page, open_page_with, readout }
+import ./samples { canter, other_canter, trip, walk }
+import ./speaker { Speaker }
+
+with test_tabs, Speaker = FakeSpeaker {}
+
+const canter_card = "Canter 2·2·3 short, short, long Rubber, push 15, lift 20"
+const walk_card = "Walk 2 even Rubber, push 10, lift 26"
+
+test "a gait is collected at its eighth repeat, with the throw that was made and not the aim since" {
+  tab = open_page()
+  make_throw(tab, canter)
+  tab.type("Push", "40")
+  tab.click("Glass")
+  wait(11.9s)
+  expect tab.texts(css("#collection-title")) == ["Collection 0 of 21"]
+  wait(600ms)
+  expect tab.is_visible("New gait: Canter")
+  tab.reload()
+  expect tab.texts(css("#collection-title")) == ["Collection 1 of 21"]
+  expect tab.texts(css(".finds li")) == [canter_card]
+  expect tab.attribute(css(".finds .round"), "d") == "M2 26 q10 -24 20 0 q10 -24 20 0 q15 -32 30 0"
+}
+
+test "finding a gait again leaves it its first throw, which can be thrown again" {
+  tab = open_page_with([canter])
+  make_throw(tab, other_canter)
+  wait(14s)
+  expect readout(tab)[0] == "Canter: short, short, long"
+  expect tab.count(css(".toast")) == 0
+  expect tab.texts(css(".finds li")) == [canter_card]
+  tab.click("Rubber, push 15, lift 20")
+  expect tab.value("Push") == "15" and readout(tab)[0] == "Listening for a gait…"
+  wait(13s)
+  expect readout(tab)[0] == "Canter: short, short, long"
+}
+
+test "two tabs that hunt at once add to one collection" {
+  (first, second) = (open_page(), open_page())
+  make_throw(first, canter)
+  make_throw(second, other_canter)
+  make_throw(second, walk)
+  wait(15s)
+  expect first.texts(css(".finds li")) == [walk_card, canter_card]
+  expect second.texts(css(".finds li")) == [walk_card, canter_card]
+}
+
+test "saved text can't add a gait that wasn't earned, or stop the hunt" {
+  tab = open_page_with([trip, canter, other_canter])
+  expect tab.texts(css(".finds li")) == [canter_card]
+  tab.store(:local, "notebook", `{"kept":[{"ball":"lead","push":99}]}`)
+  tab.reload()
+  make_throw(tab, walk)
+  wait(6s)
+  expect tab.texts(css(".finds li")) == [walk_card]
+}
+
+test "gaits are still collected for this visit when storage is full" {
+  tab = open_page()
+  tab.set_storage_full(true)
+  make_throw(tab, canter)
+  make_throw(tab, walk)
+  wait(13s)
+  expect tab.texts(css(".finds li")) == [walk_card, canter_card]
+}
