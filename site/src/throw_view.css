@@ -2,6 +2,8 @@ section { display: grid; gap: 0.75rem }
 
 header { display: flex; flex-wrap: wrap; align-items: center; justify-content: space-between; gap: 0.5rem }
 
+p { margin: 0; font-size: 0.8rem }
+
 .sliders {
   display: grid;
   grid-template-columns: repeat(2, auto minmax(0, 1fr) 1.6rem);

@@ -1,5 +1,6 @@
 // The controls for setting a throw and making it.
 import ./aim
+import ./map_view { ThrowMap }
 import ./stage
 import ./throws { Ball, most_lift, most_push }
 
@@ -15,6 +16,10 @@ pub view ThrowPanel() {
         }
       </div>
     </header>
+    <ThrowMap/>
+    <p class="muted">
+      "Press on the map to aim, and let go to throw. Squares are gaits. Dots are stumbles, and the larger ones lasted longer."
+    </p>
     <Sliders/>
     <div class="buttons">
       <button class="primary" on.click={stage.launch(aim.throw)}>"Throw"</button>
