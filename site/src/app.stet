@@ -37,5 +37,8 @@ view Balls() {
   for i, flight in stage.hunt.others key i {
     <BallPicture flight={flight} camera={camera} is_faint={true}/>
   }
+  for i, member in stage.chorus.members key i {
+    if member.flight.has_started() { <BallPicture flight={member.flight} camera={camera}/> }
+  }
   if stage.hunt.followed is some(flight) { <BallPicture flight={flight} camera={camera}/> }
 }

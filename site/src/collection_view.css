@@ -32,6 +32,23 @@ p { margin: 0 }
   font-size: 0.76rem;
 }
 
+.finds .playing { border-color: currentColor; box-shadow: 0 0 1rem -0.5rem currentColor }
+
+.play {
+  position: absolute;
+  inset: 0.45rem 0.45rem auto auto;
+  display: grid;
+  place-content: center;
+  width: 2rem;
+  height: 2rem;
+  border-radius: 50%;
+  background: color-mix(in oklch, currentColor 16%, transparent);
+  color: inherit;
+}
+
+.play:hover { background: color-mix(in oklch, currentColor 30%, transparent) }
+.play :global(svg) { fill: currentColor }
+
 h3 { margin: 0; color: inherit; font-size: 1.1rem; font-weight: 400 }
 
 .finds .link { min-height: 1.5rem; font-size: inherit }

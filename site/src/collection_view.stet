@@ -1,4 +1,5 @@
 // The collection, with a place for every gait in the field guide.
+import icons { Icon }
 import ./aim
 import ./collection { Find }
 import ./gait { Gait, spell }
@@ -12,6 +13,16 @@ pub view CollectionPanel() {
       <h2 id="collection-title">
         "Collection " <small>"{notebook.collection.finds.size} of {Species.all.size}"</small>
       </h2>
+      <button
+        class="small"
+        disabled={stage.playing.size == notebook.collection.finds.size}
+        on.click={stage.replay(notebook.collection.finds)}
+      >
+        <Icon name={icons.play}/>"Play all"
+      </button>
+      <button class="small" disabled={stage.playing.is_empty()} on.click={stage.stop_replay()}>
+        <Icon name={icons.square}/>"Stop"
+      </button>
     </header>
     if notebook.collection.finds.is_empty() {
       <p class="muted">"No gaits yet. Each one that you find is kept here, with its throw."</p>
@@ -27,13 +38,23 @@ pub view CollectionPanel() {
 }
 
 view Card(species: Species, find: Find) {
+  live is_playing = stage.playing.has(find.gait)
+
   fn throw_again() {
     aim.set(find.throw)
     stage.launch(find.throw)
   }
 
-  <li style.color="oklch(80% 0.15 {species.hue()})">
+  <li class.playing={@is_playing} style.color="oklch(80% 0.15 {species.hue()})">
     <h3>{species.label} " " <small>{spell(find.gait.jumps)}</small></h3>
+    <button
+      class="play plain"
+      aria-label="Play {species.label}"
+      aria-pressed={@is_playing}
+      on.click={stage.toggle_replay(find)}
+    >
+      <Icon name={if @is_playing { icons.square } else { icons.play }}/>
+    </button>
     <Arcs gait={find.gait}/>
     <p class="muted">{find.gait.rhythm()}</p>
     <button class="link" title="Throw it again" on.click={throw_again()}>

@@ -8,7 +8,7 @@ import ./trials { Verdict }
 // The longest gait has five jumps, so this is room for all eight of its repeats.
 const jumps_shown = 40
 
-live throw = stage.hunt.followed?.throw
+live is_following = stage.hunt.followed is not none
 live verdict: Verdict? = stage.hunt.followed?.verdict()
 live jumps: List<Jump> = if stage.hunt.followed is some(flight) { flight.jumps() } else { [] }
 
@@ -36,21 +36,27 @@ live detail: Text = match @verdict {
   }
 }
 
+live caption: (Text, Text) = if not stage.playing.is_empty() {
+  (
+    "Replaying {stage.playing.size.with_noun("gait", "gaits")}",
+    stage.playing.map(gait => identify(gait).label).join(", "),
+  )
+} else if @is_following {
+  (@headline, @detail)
+} else {
+  (
+    "Find a bounce that never ends",
+    "Throw a ball, with your sound on. Jumps that repeat eight times make a gait.",
+  )
+}
+
 pub view Readout() {
   <div class="readout">
     <div>
-      <h2 aria-live="polite">
-        if @throw is none { "Find a bounce that never ends" } else { {@headline} }
-      </h2>
-      <p class="muted">
-        if @throw is none {
-          "Throw a ball, with your sound on. Jumps that repeat eight times make a gait."
-        } else {
-          {@detail}
-        }
-      </p>
+      <h2 aria-live="polite">{@caption.0}</h2>
+      <p class="muted">{@caption.1}</p>
     </div>
-    if @throw is not none { <Progress/> }
+    if @is_following { <Progress/> }
   </div>
 }
 

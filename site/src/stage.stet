@@ -1,5 +1,7 @@
 // The state of everything that moves, and the clock that moves it.
 import ./aim { opening_throw }
+import ./chorus { Chorus }
+import ./collection { Find }
 import ./flights { Flight, Touch }
 import ./hunt { Hunt }
 import ./notebook
@@ -13,14 +15,34 @@ const tempo = 1.5
 
 pub var stair = Stair()
 pub var hunt = Hunt()
+pub var chorus = Chorus()
+
+pub live playing = @chorus.members.map(member => member.gait)
 
 // Until the first throw, a ball that counts for nothing shows what the stair is for.
 pub var demo: Flight? = Flight(opening_throw, Stair().throwing_tread())
 
 pub fn launch(throw: Throw) {
+  begin()
+  stop_replay()
+  @hunt.launch(throw, @stair.throwing_tread())
+}
+
+pub fn replay(finds: [Find]) {
+  begin()
+  @hunt.stop_following()
+  for find in finds { @chorus.join(find, @stair.throwing_tread()) }
+}
+
+pub fn toggle_replay(find: Find) {
+  if @chorus.has(find.gait) { @chorus.remove(find.gait) } else { replay([find]) }
+}
+
+pub fn stop_replay() { @chorus = Chorus() }
+
+fn begin() {
   Speaker.wake()
   @demo = none
-  @hunt.launch(throw, @stair.throwing_tread())
 }
 
 task animate {
@@ -39,6 +61,9 @@ fn advance(seconds: F64) {
   if edit @demo is some(flight) {
     for touch in flight.advance(seconds) { @stair.strike(touch.tread) }
   }
+
+  touches = @chorus.advance(seconds)
+  ring(touches, share_of_volume(@chorus.members.size))
 
   news = @hunt.advance(seconds)
   ring(news.other_touches, 0.3 * share_of_volume(@hunt.others.size))

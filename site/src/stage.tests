@@ -1,5 +1,7 @@
-import test_tabs { wait }
-import ./driving { FakeSpeaker, make_throw, open_page, semitones_climbed, sounds_heard }
+import test_tabs { css, wait }
+import ./driving {
+  FakeSpeaker, make_throw, open_page, open_page_with, readout, semitones_climbed, sounds_heard,
+}
 import ./samples { canter, trip, walk }
 
 with test_tabs, Speaker = FakeSpeaker {}
@@ -28,4 +30,37 @@ test "an earlier ball is heard softly behind the latest" {
   wait(6s)
   expect semitones_climbed(sounds_heard().filter(it => it.volume == 1.0))[..5] == [1, 2, 2, 2, 2]
   expect semitones_climbed(sounds_heard().filter(it => it.volume < 0.5))[..5] == [2, 2, 2, 2, 3]
+}
+
+test "a collected gait is heard again as it was first thrown" {
+  tab = open_page_with([walk, canter])
+  tab.click("Play Canter")
+  wait(7s)
+  expect readout(tab) == ["Replaying 1 gait", "Canter"]
+  expect semitones_climbed(sounds_heard())[..9] == [2, 2, 2, 2, 3, 2, 2, 3, 2]
+}
+
+test "gaits join and leave the replay, until it's stopped" {
+  tab = open_page_with([walk, canter])
+  tab.click("Play Canter")
+  tab.click("Play all")
+  wait(2s)
+  expect readout(tab) == ["Replaying 2 gaits", "Canter, Walk"]
+  expect tab.count(css(".ball")) == 2 and tab.is_disabled("Play all")
+  tab.click("Play Canter")
+  expect tab.texts(css(".playing h3")) == ["Walk 2"]
+  tab.click("Stop")
+  heard = sounds_heard().size
+  wait(3s)
+  expect sounds_heard().size == heard and tab.count(css(".ball")) == 0
+}
+
+test "a throw ends a replay, but a replay doesn't cost a ball its verdict" {
+  tab = open_page_with([walk])
+  tab.click("Play all")
+  make_throw(tab, canter)
+  expect tab.is_disabled("Stop")
+  tab.click("Play all")
+  wait(15s)
+  expect tab.count(css(".finds li")) == 2 and tab.count(css(".ball")) == 1
 }
