@@ -6,7 +6,12 @@ import ./throws { Throw }
 // Beyond this many, the oldest ball is taken off the stair to keep the picture smooth.
 const most_others = 40
 
-pub type Hunt { pub readonly followed: Flight? = none, pub readonly others: List<Flight> = [] }
+// `companions` has the throws that were made in the same handful as the ball that's followed.
+pub type Hunt {
+  pub readonly followed: Flight? = none,
+  pub readonly others: List<Flight> = [],
+  companions: List<Throw> = [],
+}
 
 // What happened during one frame. `decided` has the throws that have just had their verdicts.
 pub data News {
@@ -17,9 +22,11 @@ pub data News {
 
 pub fn Hunt.new() -> Hunt { Hunt {} }
 
-pub fn Hunt.launch(edit self, throw: Throw, tread: Int) {
+pub fn Hunt.launch(edit self, throw: Throw, tread: Int, companions: [Throw] = []) {
   @stop_following()
   @followed = Flight(throw, tread)
+  @companions = companions
+  for companion in companions { @others.push(Flight(companion, tread)) }
 }
 
 pub fn Hunt.stop_following(edit self) {
@@ -38,9 +45,24 @@ pub fn Hunt.advance(edit self, seconds: F64) -> News {
     if flight.verdict() is not none { flight.leave() }
   }
 
-  @others.retain(flight => not flight.is_gone())
-  @others.remove_range(0, max(@others.size - most_others, 0))
+  @follow_a_survivor()
+  @thin_out()
   news
+}
+
+fn Hunt.follow_a_survivor(edit self) {
+  if @followed?.has_stumbled() != true { return }
+
+  at = @others.find_last_where(it => @companions.has(it.throw) and it.verdict() is none) else return
+  survivor = @others.remove(at)
+  @stop_following()
+  @followed = survivor
+}
+
+fn Hunt.thin_out(edit self) {
+  @others.retain(flight => not flight.is_gone())
+  if @others.size > most_others { @others.retain(flight => flight.verdict() is none) }
+  @others.remove_range(0, max(@others.size - most_others, 0))
 }
 
 fn advance_one(edit flight: Flight, seconds: F64, edit decided: List<Throw>) -> List<Touch> {

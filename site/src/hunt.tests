@@ -20,3 +20,8 @@ test "a crowd of balls is thinned from the oldest" {
   for _ in 0..41 { hunt.launch(walk, 0) }
   expect hunt.verdicts_within(30) == List.filled(41, walk)
 }
+
+test "a handful at the map's corner has only the throws that exist" {
+  corner = Throw { ball: :glass, push: 48, lift: 1 }
+  expect corner.neighbors().map(it => (it.push, it.lift)) == [(47, 1), (47, 2), (48, 2)]
+}

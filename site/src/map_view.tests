@@ -55,3 +55,16 @@ test "each throw is marked at its own place, on its own ball's map" {
   tab.click("Glass")
   expect tab.count(css(".map .settled, .map .stumbled")) == 0
 }
+
+// Push 14 with lift 19 trips after one jump, but the throws just above it and to its right settle.
+test "a handful tries nine throws, and follows a survivor when the first ball trips" {
+  tab = open_page()
+  tab.type("Push", "14")
+  tab.type("Lift", "19")
+  tab.click("Throw a handful")
+  expect tab.count(css(".ball")) == 9
+  tab.click("Throw a handful")
+  wait(16s)
+  expect readout(tab)[0] == "Canter: short, short, long"
+  expect tab.count(css(".map .settled, .map .stumbled")) == 9
+}

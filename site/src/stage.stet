@@ -22,11 +22,13 @@ pub live playing = @chorus.members.map(member => member.gait)
 // Until the first throw, a ball that counts for nothing shows what the stair is for.
 pub var demo: Flight? = Flight(opening_throw, Stair().throwing_tread())
 
-pub fn launch(throw: Throw) {
+pub fn launch(throw: Throw, companions: [Throw] = []) {
   begin()
   stop_replay()
-  @hunt.launch(throw, @stair.throwing_tread())
+  @hunt.launch(throw, @stair.throwing_tread(), companions: companions)
 }
+
+pub fn launch_handful(throw: Throw) { launch(throw, companions: throw.neighbors()) }
 
 pub fn replay(finds: [Find]) {
   begin()

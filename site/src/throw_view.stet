@@ -23,6 +23,7 @@ pub view ThrowPanel() {
     <Sliders/>
     <div class="buttons">
       <button class="primary" on.click={stage.launch(aim.throw)}>"Throw"</button>
+      <button on.click={stage.launch_handful(aim.throw)}>"Throw a handful"</button>
     </div>
   </section>
 }

@@ -24,6 +24,24 @@ pub Throw is Json
 
 pub fn Throw.label(self) -> Text { "{@ball.label}, push {@push}, lift {@lift}" }
 
+// The throws that are next to this one on the map.
+pub fn Throw.neighbors(self) -> List<Throw> {
+  var throws = List<Throw>()
+  for push in @push - 1..=@push + 1 {
+    for lift in @lift - 1..=@lift + 1 {
+      throw = Throw {
+        ball: @ball,
+        push: Push.of(push) else continue,
+        lift: Lift.of(lift) else continue,
+      }
+
+      if throw != self { throws.push(throw) }
+    }
+  }
+
+  throws
+}
+
 pub fn all_throws() -> List<Throw> {
   var throws = List<Throw>()
   for ball in Ball.all {
