@@ -54,3 +54,9 @@ h3 { margin: 0; color: inherit; font-size: 1.1rem; font-weight: 400 }
 .finds .link { min-height: 1.5rem; font-size: inherit }
 
 path { fill: none; stroke: currentColor; stroke-width: 1.8; stroke-linecap: round; stroke-linejoin: round }
+
+.missing { display: flex; flex-wrap: wrap; gap: 0.35rem }
+.missing button { border-style: dashed; border-radius: 1rem; background: none; font-weight: 400 }
+.missing button:hover, .missing [aria-pressed="true"] { border-color: var(--gold); color: var(--gold) }
+
+.complete { color: var(--gold) }

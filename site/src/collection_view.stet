@@ -34,7 +34,30 @@ pub view CollectionPanel() {
         }
       }
     </ul>
+    <Missing/>
   </section>
+}
+
+view Missing() {
+  missing = Species.all.filter(species => not notebook.collection.has(species.gait()))
+
+  if missing.is_empty() {
+    <p class="complete">"That’s every gait on the stair. Play them all, and climb forever."</p>
+  } else {
+    <p class="muted">"Still out there. Choose one for a hint."</p>
+    <div class="missing">
+      for species in missing {
+        <button
+          class="small"
+          aria-label="Hint for {species.label}"
+          aria-pressed={aim.hint?.species == species}
+          on.click={aim.toggle_hint(species)}
+        >
+          {species.label}
+        </button>
+      }
+    </div>
+  }
 }
 
 view Card(species: Species, find: Find) {

@@ -1,7 +1,9 @@
 import test_tabs { css, wait }
+import ./collection { Collection }
 import ./driving { FakeSpeaker, make_throw, open_page, open_page_with, readout }
 import ./samples { canter, other_canter, trip, walk }
 import ./speaker { Speaker }
+import ./throws { Throw, all_throws }
 
 with test_tabs, Speaker = FakeSpeaker {}
 
@@ -63,4 +65,27 @@ test "gaits are still collected for this visit when storage is full" {
   make_throw(tab, walk)
   wait(13s)
   expect tab.texts(css(".finds li")) == [walk_card, canter_card]
+}
+
+// Only one throw settles into Vault: Rubber, push 39, lift 27.
+test "a hint shows where to look, until the gait is found" {
+  tab = open_page()
+  tab.click("Wood")
+  tab.click("Hint for Vault")
+  expect tab.texts(css(".legend")) == ["Look for Vault with Rubber, push 37 to 42, lift 25 to 30."]
+  expect tab.attribute(css(".hinted"), "x") == "370" and tab.attribute(css(".hinted"), "y") == "10"
+  tab.click("Glass")
+  expect tab.count(css(".hinted")) == 0
+  make_throw(tab, Throw { ball: :rubber, push: 39, lift: 27 })
+  wait(20s)
+  expect tab.count(css(".hinted")) == 0 and tab.count(css(".missing button")) == 20
+}
+
+test "a full collection says so, and all of it can be played" {
+  tab = open_page_with(Collection(all_throws()).finds.map(find => find.throw))
+  expect tab.texts(css("#collection-title")) == ["Collection 21 of 21"]
+  expect tab.count(css(".complete")) == 1
+  tab.click("Play all")
+  wait(5s)
+  expect tab.count(css(".ball")) == 21
 }

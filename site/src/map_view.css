@@ -14,6 +14,7 @@
 
 text { fill: #9a92c4; font: italic 15px var(--font-heading) }
 
+.hinted { fill: var(--gold); fill-opacity: 0.12; stroke: var(--gold); stroke-dasharray: 4 3 }
 .settled { fill: currentColor }
 .stumbled { fill: #7d779e }
 

@@ -2,6 +2,7 @@
 // the record of the hunt.
 import ./aim
 import ./guide { identify }
+import ./hints { Patch, patch_size }
 import ./notebook
 import ./stage
 import ./throws { Throw, most_lift, most_push }
@@ -60,6 +61,7 @@ pub view ThrowMap() {
     on.pointercancel={call_off()}
   >
     <Grid/>
+    if aim.hint is some(hint) and hint.patch.ball == aim.throw.ball { <Hinted patch={hint.patch}/> }
     <Marks/>
     <Sight/>
   </svg>
@@ -67,13 +69,22 @@ pub view ThrowMap() {
 
 view Grid() {
   <g class="grid">
-    for push in 0..=most_push by 6 {
+    for push in 0..=most_push by patch_size {
       <path d="M{x_of(push) + cell / 2.0} {cell}V{height - cell}"/>
     }
-    for lift in 0..=most_lift by 6 { <path d="M{cell} {y_of(lift) - cell / 2.0}H{width - cell}"/> }
+    for lift in 0..=most_lift by patch_size {
+      <path d="M{cell} {y_of(lift) - cell / 2.0}H{width - cell}"/>
+    }
   </g>
   <text x="16" y="28">"↑ lift"</text>
   <text x={width - 16.0} y={height - 18.0} text-anchor="end">"push →"</text>
+}
+
+view Hinted(patch: Patch) {
+  side = cell * F64(patch_size)
+  (left, bottom) = (x_of(patch.push) - cell / 2.0, y_of(patch.lift) + cell / 2.0)
+
+  <rect class="hinted" x={left} y={bottom - side} width={side} height={side}/>
 }
 
 view Marks() {

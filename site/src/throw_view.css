@@ -2,7 +2,11 @@ section { display: grid; gap: 0.75rem }
 
 header { display: flex; flex-wrap: wrap; align-items: center; justify-content: space-between; gap: 0.5rem }
 
-p { margin: 0; font-size: 0.8rem }
+/* Asking for a hint moves the focus here, which scrolls the map back into view. */
+h2 { outline: none; scroll-margin-top: 100vh }
+
+.legend { min-height: 2lh; margin: 0; font-size: 0.8rem }
+.legend strong { color: var(--gold); font-weight: 400 }
 
 .sliders {
   display: grid;

@@ -7,7 +7,7 @@ import ./throws { Ball, most_lift, most_push }
 pub view ThrowPanel() {
   <section aria-labelledby="throw-title">
     <header>
-      <h2 id="throw-title">"Set a throw"</h2>
+      <h2 id="throw-title" tabindex="-1">"Set a throw"</h2>
       <div class="segmented" role="group" aria-label="Ball">
         for ball in Ball.all {
           <button aria-pressed={ball == aim.throw.ball} on.click={aim.set_ball(ball)}>
@@ -17,15 +17,24 @@ pub view ThrowPanel() {
       </div>
     </header>
     <ThrowMap/>
-    <p class="muted">
-      "Press on the map to aim, and let go to throw. Squares are gaits. Dots are stumbles, and the larger ones lasted longer."
-    </p>
+    <Legend/>
     <Sliders/>
     <div class="buttons">
       <button class="primary" on.click={stage.launch(aim.throw)}>"Throw"</button>
       <button on.click={stage.launch_handful(aim.throw)}>"Throw a handful"</button>
     </div>
   </section>
+}
+
+view Legend() {
+  <p class="legend muted" aria-live="polite">
+    if aim.hint is some(hint) {
+      <strong>"Look for {hint.species.label} with {hint.patch.label()}."</strong>
+    } else {
+      "Press on the map to aim, and let go to throw. "
+      "Squares are gaits. Dots are stumbles, and the larger ones lasted longer."
+    }
+  </p>
 }
 
 view Sliders() {
