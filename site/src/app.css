@@ -29,6 +29,8 @@ main {
 
 h1 { margin: 0; font-size: 1.7rem; font-style: italic; font-weight: 400 }
 
+.tools { display: flex; align-items: center; gap: 0.25rem }
+
 .scene { position: relative; grid-area: 1 / 1; margin: 1.5rem 0.5rem 0 }
 
 .desk {

@@ -1,5 +1,7 @@
 import widgets/toasts
+import widgets/tooltips
 import ./collection_view { CollectionPanel }
+import ./playback_view { PlaybackControls }
 import ./readout_view { Readout }
 import ./speaker { Speaker }
 import ./stage
@@ -14,6 +16,9 @@ view Page() {
     <section class="stage" aria-label="The stair">
       <header>
         <h1>"The Endless Bouncing Stair"</h1>
+        <div class="tools">
+          <PlaybackControls/>
+        </div>
       </header>
       <div class="scene">
         <StairPicture stair={stage.stair}>
@@ -27,6 +32,7 @@ view Page() {
       <CollectionPanel/>
     </div>
     <toasts.ToastList/>
+    <tooltips.Tooltips/>
   </main>
 }
 

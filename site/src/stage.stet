@@ -10,8 +10,17 @@ import ./stair { Stair }
 import ./throws { Throw }
 import ./tones { note_of }
 
-// How many of the stair's seconds pass in one of the listener's.
-const tempo = 1.5
+// `rate` is how many of the stair's seconds pass in one of the listener's.
+pub table Tempo | label: Str | rate: F64 {
+  slow          | "½×"       | 0.75
+  usual         | "1×"       | 1.5
+  brisk         | "2×"       | 3.0
+  hurried       | "4×"       | 6.0
+}
+
+pub var tempo = Tempo.usual
+pub var is_paused = Window.matches_media("(prefers-reduced-motion: reduce)")
+pub var is_muted = false
 
 pub var stair = Stair()
 pub var hunt = Hunt()
@@ -45,15 +54,30 @@ pub fn stop_replay() { @chorus = Chorus() }
 fn begin() {
   Speaker.wake()
   @demo = none
+  @is_paused = false
+}
+
+pub fn set_tempo(chosen: Tempo) { @tempo = chosen }
+
+pub fn toggle_pause() {
+  Speaker.wake()
+  @is_paused = not @is_paused
+}
+
+pub fn toggle_mute() {
+  Speaker.wake()
+  @is_muted = not @is_muted
 }
 
 task animate {
+  run while not @is_paused
+
   var last_frame = await Window.next_frame()
   loop {
     now = await Window.next_frame()
 
     // A hidden tab gets no frames, and picks up where it left off.
-    advance(tempo * min(now - last_frame, 250.0) / 1000.0)
+    advance(@tempo.rate * min(now - last_frame, 250.0) / 1000.0)
     last_frame = now
   }
 }
@@ -79,11 +103,13 @@ fn share_of_volume(balls: Int) -> F64 { 1.0 / F64(max(balls, 1)).sqrt() }
 fn ring(touches: [Touch], volume: F64) {
   for touch in touches {
     if not touch.is_stumble { @stair.strike(touch.tread) }
+    if @is_muted { continue }
+
     Speaker.play(Sound {
       voice: if touch.is_stumble { :thud } else { :tone(note_of(touch.tread), touch.ball) },
       volume,
       pan: 0.6 * @stair.camera.sideways(F64(touch.tread) + 0.5),
-      seconds_late: touch.seconds_ago / tempo,
+      seconds_late: touch.seconds_ago / @tempo.rate,
     })
   }
 }
