@@ -37,3 +37,9 @@ pub fn set_ball(ball: Ball) { @throw.ball = ball }
 pub fn set_push(push: Push) { @throw.push = push }
 
 pub fn set_lift(lift: Lift) { @throw.lift = lift }
+
+// The aim stays put at the edge of the map.
+pub fn nudge(push: Int, lift: Int) {
+  if Push.of(@throw.push + push) is some(next) { set_push(next) }
+  if Lift.of(@throw.lift + lift) is some(next) { set_lift(next) }
+}

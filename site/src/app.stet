@@ -1,6 +1,8 @@
 import widgets/toasts
 import widgets/tooltips
 import ./collection_view { CollectionPanel }
+import ./help_view { Help }
+import ./keys
 import ./playback_view { PlaybackControls }
 import ./readout_view { Readout }
 import ./speaker { Speaker }
@@ -12,12 +14,13 @@ import ./throw_view { ThrowPanel }
 with Speaker = Synthesizer {}
 
 view Page() {
-  <main class="dark">
+  <main class="dark" on.keydown={keys.press(event)}>
     <section class="stage" aria-label="The stair">
       <header>
         <h1>"The Endless Bouncing Stair"</h1>
         <div class="tools">
           <PlaybackControls/>
+          <Help/>
         </div>
       </header>
       <div class="scene">

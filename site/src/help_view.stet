@@ -1,0 +1,37 @@
+// Explains the page.
+import icons { Icon }
+import widgets/dialog
+import widgets/shortcuts
+import ./keys
+import ./playback_view { IconButton }
+
+pub view Help() {
+  var is_open = false
+
+  <IconButton label="How it works" on.click={@is_open = true}><Icon name={icons.info}/></IconButton>
+  if @is_open {
+    <dialog.Dialog aria-labelledby="help-title" on.close={@is_open = false}>
+      <h2 id="help-title" tabindex="-1" autofocus>"How it works"</h2>
+      <p>
+        "The stair runs downhill like an escalator, and every tread is a springboard. "
+        "A ball that lands short gets a little more kick than one that lands long, "
+        "and sometimes that steers it into a rhythm."
+      </p>
+      <p>
+        "A jump is the number of treads that one bounce climbs. "
+        "When a list of jumps comes round eight times in a row, it’s a gait. "
+        "Where the list starts doesn’t matter, so 2·3·2 is the same gait as 2·2·3."
+      </p>
+      <p>
+        "Rare gaits hide between the common ones, and each ball has some of its own. "
+        "A handful tries your throw and those around it all at once."
+      </p>
+      <p>
+        "Each tread sounds one note in eight octaves. "
+        "As the highest fades away, a new one slips in underneath, so the scale never stops rising."
+      </p>
+      <shortcuts.Sheet commands={keys.commands}/>
+      <footer><button type="button" on.click={@is_open = false}>"Close"</button></footer>
+    </dialog.Dialog>
+  }
+}
