@@ -3,6 +3,7 @@ import widgets/tooltips
 import ./collection_view { CollectionPanel }
 import ./help_view { Help }
 import ./keys
+import ./octaves_view { Octaves }
 import ./playback_view { PlaybackControls }
 import ./readout_view { Readout }
 import ./speaker { Speaker }
@@ -27,6 +28,7 @@ view Page() {
         <StairPicture stair={stage.stair}>
           <Balls/>
         </StairPicture>
+        <Octaves/>
       </div>
       <Readout/>
     </section>

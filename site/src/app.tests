@@ -9,3 +9,14 @@ test "the page opens on twelve treads, with a ball already climbing them" {
   wait(300ms)
   expect tab.attribute(css(".ball .body"), "cx") != before
 }
+
+test "the octaves that are drawn are those of the tread that was last struck" {
+  tab = open_tab("/")
+  expect tab.attribute(css(".octaves path"), "d")
+    == "M0 44V44M24 43V44M48 34V44M72 15V44M96 4V44M120 15V44M144 34V44M168 43V44"
+
+  // The ball leaves B♭, and its first two jumps are of two treads each.
+  wait(1s)
+  expect tab.texts(css(".octaves")) == ["D in eight octaves"]
+  expect tab.attribute(css(".octaves path"), "d")?.starts_with("M4 44V44M28 42V44") == true
+}
