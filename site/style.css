@@ -1,6 +1,6 @@
 @import "stet/look";
 
-@palette { color: #8f7bf0; buttons: ink }
+@palette { color: #ffd98a }
 
 :root {
   --night: #0e0b1f;
@@ -12,7 +12,33 @@
 
 body { background: var(--night) }
 
-h2 { margin: 0; font-size: 1.35rem; font-weight: 400 }
+/* The page is always night, and its controls are violet in place of gray. */
+:root, .dark {
+  --background: #0e0b1f;
+  --card: #1c1738;
+  --popover: #1c1738;
+  --muted: #272148;
+  --secondary: #272148;
+  --accent: #322b5a;
+  --border: #2e2850;
+  --muted-foreground: #b0a9d2;
+  --primary: #ffd98a;
+  --primary-foreground: #1c1738;
+}
+
+h2, h3 { margin: 0; font-family: var(--font-heading); font-weight: 400; letter-spacing: 0 }
+
+h2 { font-size: 1.6em }
+
+/* A heading is only given the focus to bring it into view. */
+h2:focus { outline: none }
 
 /* News goes in the sky over the stair, where it covers no control. */
-.toasts { --toasts-inset: 4.5rem auto auto 1.5rem; width: 15rem }
+@media (min-width: 62rem) {
+  .toasts { --toasts-inset: 4.5rem auto auto 1.5rem; width: 15rem }
+}
+
+/* Where the stair is pinned to the top, it mustn't hide what has the focus. */
+@media (max-width: 40rem), (max-width: 56rem) and (orientation: portrait) {
+  :root { scroll-padding-top: 50svh }
+}

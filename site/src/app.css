@@ -43,3 +43,19 @@ h1 { margin: 0; font-size: 1.7rem; font-style: italic; font-weight: 400 }
   border-inline-start: 1px solid var(--line);
   background: var(--dusk);
 }
+
+@media (max-width: 62rem) {
+  .stage > header { padding: 0.6rem 1rem }
+  h1 { font-size: 1.15rem }
+  .desk { padding: 1rem }
+}
+
+@media (max-width: 40rem), (max-width: 56rem) and (orientation: portrait) {
+  main { display: block }
+  .stage { z-index: 2; height: 48svh; border-bottom: 1px solid var(--line) }
+  .stage > header { flex-wrap: nowrap }
+  h1 { font-size: 1rem; line-height: 1.05 }
+  .tools { gap: 0 }
+  .scene { margin-top: 0.5rem }
+  .desk { min-height: 0; border: 0 }
+}

@@ -20,3 +20,11 @@ test "the octaves that are drawn are those of the tread that was last struck" {
   expect tab.texts(css(".octaves")) == ["D in eight octaves"]
   expect tab.attribute(css(".octaves path"), "d")?.starts_with("M4 44V44M28 42V44") == true
 }
+
+test "on a phone, the stair and the whole map are in view together" {
+  tab = open_tab("/")
+  tab.resize(360, 740)
+  expect not tab.overflows_horizontally(css("html"))
+  map = tab.bounding_box(css(".map"))
+  expect map.y + map.height <= 740.0 and not map.overlaps(tab.bounding_box(css(".stage")))
+}

@@ -49,14 +49,14 @@ p { margin: 0 }
 .play:hover { background: color-mix(in oklch, currentColor 30%, transparent) }
 .play :global(svg) { fill: currentColor }
 
-h3 { margin: 0; color: inherit; font-size: 1.1rem; font-weight: 400 }
+h3 { color: inherit; font-size: 1.2rem }
 
 .finds .link { min-height: 1.5rem; font-size: inherit }
 
 path { fill: none; stroke: currentColor; stroke-width: 1.8; stroke-linecap: round; stroke-linejoin: round }
 
 .missing { display: flex; flex-wrap: wrap; gap: 0.35rem }
-.missing button { border-style: dashed; border-radius: 1rem; background: none; font-weight: 400 }
+.missing button { border: 1px dashed #4d4580; border-radius: 1rem; background: none; font-weight: 400 }
 .missing button:hover, .missing [aria-pressed="true"] { border-color: var(--gold); color: var(--gold) }
 
 .complete { color: var(--gold) }

@@ -10,7 +10,7 @@ pub view Help() {
 
   <IconButton label="How it works" on.click={@is_open = true}><Icon name={icons.info}/></IconButton>
   if @is_open {
-    <dialog.Dialog aria-labelledby="help-title" on.close={@is_open = false}>
+    <dialog.Dialog class="help" aria-labelledby="help-title" on.close={@is_open = false}>
       <h2 id="help-title" tabindex="-1" autofocus>"How it works"</h2>
       <p>
         "The stair runs downhill like an escalator, and every tread is a springboard. "

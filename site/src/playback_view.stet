@@ -1,15 +1,11 @@
 // The controls for tempo, pausing and sound.
 import icons { Icon }
-import ./stage { Tempo }
+import ./stage
 
 pub view PlaybackControls() {
-  <div class="segmented" role="group" aria-label="Tempo">
-    for tempo in Tempo.all {
-      <button aria-pressed={tempo == stage.tempo} on.click={stage.set_tempo(tempo)}>
-        {tempo.label}
-      </button>
-    }
-  </div>
+  <IconButton label="Tempo {stage.tempo.label}" on.click={stage.next_tempo()}>
+    {stage.tempo.label}
+  </IconButton>
   <IconButton
     label={if stage.is_paused { "Resume" } else { "Pause" }}
     on.click={stage.toggle_pause()}

@@ -7,7 +7,8 @@ with test_tabs, Speaker = FakeSpeaker {}
 
 test "four times the tempo gives the same gait in a quarter of the time" {
   tab = open_page()
-  tab.click("4×")
+  tab.click("Tempo 1×")
+  tab.click("Tempo 2×")
   make_throw(tab, canter)
   wait(2.8s)
   expect readout(tab)[0] == "Listening for a gait…"

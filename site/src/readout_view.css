@@ -1,8 +1,7 @@
 /* The height is fixed, so that the stair doesn't move when the words change. */
 .readout {
   display: grid;
-  grid-template-columns: minmax(0, 1fr) auto;
-  align-content: space-between;
+  grid-template: auto 1fr auto / minmax(0, 1fr) auto;
   column-gap: 1rem;
   width: min(100%, 44rem);
   height: 8.25rem;
@@ -10,13 +9,13 @@
   padding: 0 1.5rem 1.25rem;
 }
 
-p { margin: 0.15rem 0 0 }
+p { grid-column: 1 / -1; margin: 0.15rem 0 0 }
 
-.pips { display: flex; gap: 0.4em; padding-top: 0.5em }
+.pips { grid-area: 1 / 2; display: flex; gap: 0.4em; padding-top: 0.5em }
 
 .pips span {
-  width: 0.9em;
-  height: 0.9em;
+  width: 1em;
+  height: 1em;
   border: 1px solid #7c73ad;
   border-radius: 50%;
   transition: background 0.2s, box-shadow 0.2s;
@@ -36,3 +35,9 @@ p { margin: 0.15rem 0 0 }
 }
 
 .jumps li { margin: 0; border-top: solid #9d91dc; font-size: 0.72em; text-align: center }
+
+@media (max-width: 40rem), (max-height: 32rem) {
+  .readout { height: 5.75rem; padding: 0 1rem 0.4rem; column-gap: 0.5rem; font-size: 0.75rem }
+  h2 { font-size: 1.05rem }
+  .pips { font-size: 0.5rem }
+}

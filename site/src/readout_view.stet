@@ -52,10 +52,8 @@ live caption: (Text, Text) = if not stage.playing.is_empty() {
 
 pub view Readout() {
   <div class="readout">
-    <div>
-      <h2 aria-live="polite">{@caption.0}</h2>
-      <p class="muted">{@caption.1}</p>
-    </div>
+    <h2 aria-live="polite">{@caption.0}</h2>
+    <p class="muted">{@caption.1}</p>
     if @is_following { <Progress/> }
   </div>
 }

@@ -57,7 +57,7 @@ fn begin() {
   @is_paused = false
 }
 
-pub fn set_tempo(chosen: Tempo) { @tempo = chosen }
+pub fn next_tempo() { @tempo = Tempo.all[(Int(@tempo) + 1) % Tempo.all.size] }
 
 pub fn toggle_pause() {
   Speaker.wake()

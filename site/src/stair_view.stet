@@ -77,7 +77,11 @@ pub view BallPicture(flight: Flight, camera: Camera, is_faint: Bool = false) {
       <ellipse class="shadow" cx={shadow.x} cy={shadow.y} rx={radius} ry={radius / 2.2}/>
     }
     <g transform="translate(0 -10)">
-      <polyline points={svg_points(flight.trail(16).map(it => camera.project(it)))}/>
+      <polyline
+        points={svg_points(
+          flight.trail(if is_faint { 10 } else { 28 }).map(it => camera.project(it))
+        )}
+      />
       <circle class="halo" cx={point.x} cy={point.y} r={radius * 1.7}/>
       <circle class="body" cx={point.x} cy={point.y} r={radius}/>
       <circle cx={point.x} cy={point.y} r={radius} fill="url(#shine)"/>
