@@ -49,7 +49,9 @@ view Balls() {
     <BallPicture flight={flight} camera={camera} is_faint={true}/>
   }
   for i, member in stage.chorus.members key i {
-    if member.flight.has_started() { <BallPicture flight={member.flight} camera={camera}/> }
+    if member.flight.has_started() {
+      <BallPicture flight={member.flight} camera={camera} replaying={member.gait}/>
+    }
   }
   if stage.hunt.followed is some(flight) { <BallPicture flight={flight} camera={camera}/> }
 }

@@ -1,6 +1,6 @@
 // One ball on the stair, as time passes. Its verdict is known from the start, but is kept back
 // until the ball has made every hop that leads to it.
-import ./gait { Jump }
+import ./gait { Gait, Jump }
 import ./hops { Hop, first_hop }
 import ./repeats { has_earned }
 import ./throws { Ball, Throw }
@@ -89,6 +89,10 @@ pub fn Flight.verdict(self) -> Verdict? {
   }
 
   if is_due { @trial.verdict } else { none }
+}
+
+pub fn Flight.gait(self) -> Gait? {
+  if @verdict() is some(:settled(gait)) { gait } else { none }
 }
 
 pub fn Flight.has_started(self) -> Bool { @clock >= 0.0 }

@@ -4,25 +4,28 @@
 // toward the viewer by just enough to hide that, so its top meets its bottom.
 import math { tau }
 import ./flights { Place }
+import ./throws { Throw }
 import ./tones { tread_count }
 
 pub const width = 800.0
-pub const height = 660.0
+pub const height = 690.0
 pub const inner_radius = 215.0
 pub const outer_radius = 355.0
 pub const middle_radius = (inner_radius + outer_radius) / 2.0
 
 pub data Point { x: F64, y: F64 }
 
-pub const center = Point { x: width / 2.0, y: 365.0 }
+pub const center = Point { x: width / 2.0, y: 395.0 }
 
 const riser_height = 27.0
 
 // How much a circle on the ground is flattened by being seen from the side.
 const flattening = 0.47
 
-// High hops are drawn at this fraction of their height, so that they stay in the picture.
-const hop_scale = 0.27
+// Hops are drawn at about this fraction of their height. Glass can bounce 41 risers, so to keep it
+// in the picture, the fraction shrinks as a ball climbs, and is halved at `halving_height`.
+const hop_scale = 0.38
+const halving_height = 30.0
 
 // `turned` is the point along the stair that's nearest the viewer. It grows as the stair turns.
 pub data Camera { turned: F64 = 0.0 }
@@ -43,11 +46,17 @@ pub fn Camera.project(self, place: Place, radius: F64 = middle_radius) -> Point 
   }
 }
 
+// The radius at which a ball is drawn. The nine balls of a handful each get a lane of their own.
+pub fn lane_of(throw: Throw) -> F64 {
+  lane = throw.push % 3 * 3 + throw.lift % 3
+  middle_radius + 11.0 * F64(lane - 4)
+}
+
 // Heights are true among the treads, and ease into `hop_scale` above the line of their noses.
 fn squashed(risers: F64) -> F64 {
   if risers <= 0.0 { return risers }
 
-  hop_scale * risers + (1.0 - hop_scale) * risers / (1.0 + risers)
+  hop_scale * risers / (1.0 + risers / halving_height) + (1.0 - hop_scale) * risers / (1.0 + risers)
 }
 
 // The `points` of an SVG polygon or polyline.

@@ -1,7 +1,8 @@
 // Draws the stair and the balls on it.
 import ./flights { Flight, Place }
+import ./gait { Gait }
 import ./guide { identify }
-import ./perspective { Camera, Point, middle_radius, svg_points }
+import ./perspective { Camera, Point, lane_of, svg_points }
 import ./stair { Stair, Tread }
 import ./tones { note_name }
 
@@ -51,20 +52,28 @@ view Face(outline: List<Point>, lightness: F64, chroma: F64, hue: Int) {
 // A ball that stumbles is knocked off the stair, and drops into the well in the middle.
 fn ball_point(flight: Flight, camera: Camera) -> Point {
   fallen = flight.fallen()
-  point = camera.project(flight.place(), radius: middle_radius * (1.0 - 0.9 * fallen))
+  point = camera.project(flight.place(), radius: lane_of(flight.throw) * (1.0 - 0.9 * fallen))
   Point { x: point.x, y: point.y + fallen * (300.0 * fallen - 260.0) }
 }
 
-pub view BallPicture(flight: Flight, camera: Camera, is_faint: Bool = false) {
+pub view BallPicture(
+  flight: Flight,
+  camera: Camera,
+  replaying: Gait? = none,
+  is_faint: Bool = false,
+) {
   place = flight.place()
   point = ball_point(flight, camera)
   radius = (13.0 + 2.0 * camera.nearness(place.along)) * (1.0 - 0.6 * flight.fallen())
-  shadow = camera.project(Place { along: place.along, height: place.along.floor() })
+  shadow = camera.project(
+    Place { along: place.along, height: place.along.floor() },
+    radius: lane_of(flight.throw),
+  )
 
-  // A ball is ivory until it earns the color of its gait.
-  (lightness, chroma, hue) = match flight.verdict() {
-    some(:settled(gait)) => (80, 0.15, identify(gait).hue())
-    else => (96, 0.02, 90)
+  // A ball is ivory until it's known to have a gait.
+  (lightness, chroma, hue) = match replaying else flight.gait() {
+    some(gait) => (80, 0.15, identify(gait).hue())
+    none => (96, 0.02, 90)
   }
 
   <g
