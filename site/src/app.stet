@@ -1,8 +1,10 @@
+import widgets/dialog
 import widgets/toasts
 import widgets/tooltips
 import ./collection_view { CollectionPanel }
 import ./help_view { Help }
 import ./keys
+import ./notebook
 import ./octaves_view { Octaves }
 import ./playback_view { PlaybackControls }
 import ./readout_view { Readout }
@@ -13,6 +15,9 @@ import ./synthesizer { Synthesizer }
 import ./throw_view { ThrowPanel }
 
 with Speaker = Synthesizer {}
+
+// A collection is never erased without asking.
+claim before notebook.erase() { dialog.confirm returned true }
 
 view Page() {
   <main class="dark" on.keydown={keys.press(event)}>
@@ -36,6 +41,7 @@ view Page() {
       <ThrowPanel/>
       <CollectionPanel/>
     </div>
+    <dialog.ConfirmDialog/>
     <toasts.ToastList/>
     <tooltips.Tooltips/>
   </main>

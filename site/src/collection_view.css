@@ -60,3 +60,5 @@ path { fill: none; stroke: currentColor; stroke-width: 1.8; stroke-linecap: roun
 .missing button:hover, .missing [aria-pressed="true"] { border-color: var(--gold); color: var(--gold) }
 
 .complete { color: var(--gold) }
+
+.start-over { justify-self: end }

@@ -1,11 +1,22 @@
 // The collection, with a place for every gait in the field guide.
 import icons { Icon }
+import widgets/dialog
 import ./aim
 import ./collection { Find }
 import ./gait { Gait, spell }
 import ./guide { Species }
 import ./notebook
 import ./stage
+
+action start_over() {
+  skip if running
+
+  detail = "This erases your collection, and every mark on the maps."
+  if await dialog.confirm("Start over?", detail: detail, accept: "Erase", is_destructive: true) {
+    stage.clear()
+    notebook.erase()
+  }
+}
 
 pub view CollectionPanel() {
   <section aria-labelledby="collection-title">
@@ -35,6 +46,9 @@ pub view CollectionPanel() {
       }
     </ul>
     <Missing/>
+    if not notebook.tried.is_empty() {
+      <button class="ghost small muted start-over" on.click={start_over()}>"Start over…"</button>
+    }
   </section>
 }
 

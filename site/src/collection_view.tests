@@ -89,3 +89,16 @@ test "a full collection says so, and all of it can be played" {
   wait(5s)
   expect tab.count(css(".ball")) == 21
 }
+
+test "starting over asks first, and leaves no ball to fill the collection again" {
+  tab = open_page_with([canter, trip])
+  tab.click("Start over…")
+  tab.click("Cancel")
+  expect tab.texts(css(".finds li")) == [canter_card]
+  make_throw(tab, walk)
+  tab.click("Play all")
+  tab.click("Start over…")
+  tab.click("Erase")
+  wait(10s)
+  expect tab.count(css(".finds li, .ball, .map .settled, .map .stumbled")) == 0
+}

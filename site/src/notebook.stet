@@ -30,3 +30,5 @@ pub fn record(throw: Throw) {
     toasts.show("New gait: {identify(gait).label}", kind: :success)
   }
 }
+
+pub fn erase() { @notes.set(Notes {}) }

@@ -51,6 +51,11 @@ pub fn toggle_replay(find: Find) {
 
 pub fn stop_replay() { @chorus = Chorus() }
 
+pub fn clear() {
+  stop_replay()
+  @hunt = Hunt()
+}
+
 fn begin() {
   Speaker.wake()
   @demo = none
