@@ -28,3 +28,12 @@ test "on a phone, the stair and the whole map are in view together" {
   map = tab.bounding_box(css(".map"))
   expect map.y + map.height <= 740.0 and not map.overlaps(tab.bounding_box(css(".stage")))
 }
+
+test "clicking and typing at random breaks nothing" {
+  set_time_limit(120s)
+  tab = open_tab("/")
+  tab.set_frame_rate(4)
+  tab.click("Throw a handful")
+  wait(13s)
+  tab.run_random_steps(40)
+}

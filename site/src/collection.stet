@@ -13,11 +13,23 @@ pub type Collection { pub readonly finds: List<Find> }
     every earlier in 0..later { @finds[earlier].gait != @finds[later].gait }
   }
 
+spec fn covers(collection: Collection, throw: Throw) -> Bool {
+  if Trial(throw).gait() is some(gait) { collection.has(gait) } else { true }
+}
+
 // What these throws find, in order. Only throws are ever saved, so no saved text can put a gait
 // here that wasn't earned.
 pub fn Collection.new(throws: [Throw]) -> Collection {
+  claim every throw in throws { covers(result, throw) }
+  claim every find in result.finds { throws.has(find.throw) }
+
   var collection = Collection { finds: [] }
-  for throw in throws { _ = collection.add(throw) }
+  for at, throw in throws {
+    invariant every earlier in throws[..at] { covers(collection, earlier) }
+    invariant every find in collection.finds { throws.has(find.throw) }
+
+    _ = collection.add(throw)
+  }
 
   collection
 }
