@@ -2,6 +2,7 @@ import widgets/dialog
 import widgets/toasts
 import widgets/tooltips
 import ./collection_view { CollectionPanel }
+import ./guide { identify }
 import ./help_view { Help }
 import ./keys
 import ./notebook
@@ -56,7 +57,7 @@ view Balls() {
   }
   for i, member in stage.chorus.members key i {
     if member.flight.has_started() {
-      <BallPicture flight={member.flight} camera={camera} replaying={member.gait}/>
+      <BallPicture flight={member.flight} camera={camera} replaying={identify(member.gait)}/>
     }
   }
   if stage.hunt.followed is some(flight) { <BallPicture flight={flight} camera={camera}/> }

@@ -37,3 +37,11 @@ test "clicking and typing at random breaks nothing" {
   wait(13s)
   tab.run_random_steps(40)
 }
+
+test "a ball's trail ends at the ball" {
+  tab = open_tab("/")
+  wait(700ms)
+  ball = ["cx", "cy"].filter_map(name => tab.attribute(css(".ball .body"), name)?.to_float())
+  trail = tab.attribute(css(".ball polyline"), "points") else panic("a ball has a trail")
+  expect trail.ends_with(" {ball[0].to_fixed(1)},{ball[1].to_fixed(1)}")
+}

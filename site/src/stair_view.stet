@@ -1,7 +1,6 @@
 // Draws the stair and the balls on it.
 import ./flights { Flight, Place }
-import ./gait { Gait }
-import ./guide { identify }
+import ./guide { Species, identify }
 import ./perspective { Camera, Point, lane_of, svg_points }
 import ./stair { Stair, Tread }
 import ./tones { note_name }
@@ -59,20 +58,19 @@ fn ball_point(flight: Flight, camera: Camera) -> Point {
 pub view BallPicture(
   flight: Flight,
   camera: Camera,
-  replaying: Gait? = none,
+  replaying: Species? = none,
   is_faint: Bool = false,
 ) {
   place = flight.place()
   point = ball_point(flight, camera)
   radius = (13.0 + 2.0 * camera.nearness(place.along)) * (1.0 - 0.6 * flight.fallen())
-  shadow = camera.project(
-    Place { along: place.along, height: place.along.floor() },
-    radius: lane_of(flight.throw),
-  )
+  lane = lane_of(flight.throw)
+  shadow = camera.project(Place { along: place.along, height: place.along.floor() }, radius: lane)
+  trail = flight.trail(if is_faint { 10 } else { 28 }).map(it => camera.project(it, radius: lane))
 
   // A ball is ivory until it's known to have a gait.
-  (lightness, chroma, hue) = match replaying else flight.gait() {
-    some(gait) => (80, 0.15, identify(gait).hue())
+  (lightness, chroma, hue) = match replaying else flight.gait().map(identify) {
+    some(species) => (80, 0.15, species.hue())
     none => (96, 0.02, 90)
   }
 
@@ -86,11 +84,7 @@ pub view BallPicture(
       <ellipse class="shadow" cx={shadow.x} cy={shadow.y} rx={radius} ry={radius / 2.2}/>
     }
     <g transform="translate(0 -10)">
-      <polyline
-        points={svg_points(
-          flight.trail(if is_faint { 10 } else { 28 }).map(it => camera.project(it))
-        )}
-      />
+      <polyline points={svg_points(trail)}/>
       <circle class="halo" cx={point.x} cy={point.y} r={radius * 1.7}/>
       <circle class="body" cx={point.x} cy={point.y} r={radius}/>
       <circle cx={point.x} cy={point.y} r={radius} fill="url(#shine)"/>
