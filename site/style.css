@@ -13,7 +13,7 @@
 body { background: var(--night) }
 
 /* The page is always night, and its controls are violet in place of gray. */
-:root, .dark {
+.dark {
   --background: #0e0b1f;
   --card: #1c1738;
   --popover: #1c1738;

@@ -45,3 +45,12 @@ test "a ball's trail ends at the ball" {
   trail = tab.attribute(css(".ball polyline"), "points") else panic("a ball has a trail")
   expect trail.ends_with(" {ball[0].to_fixed(1)},{ball[1].to_fixed(1)}")
 }
+
+test "asking for a hint scrolls the map back into view" {
+  tab = open_tab("/")
+  tab.resize(360, 740)
+  tab.click("Hint for Soar")
+  wait(1s)
+  map = tab.bounding_box(css(".map"))
+  expect tab.bounding_box(css(".stage")).height <= map.y <= 740.0 - map.height
+}

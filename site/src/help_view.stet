@@ -23,7 +23,7 @@ pub view Help() {
         "Where the list starts doesn’t matter, so 2·3·2 is the same gait as 2·2·3."
       </p>
       <p>
-        "Rare gaits hide between the common ones, and each ball has some of its own. "
+        "Rare gaits hide between the common ones, and some need a particular ball. "
         "A handful tries your throw and those around it all at once."
       </p>
       <p>
