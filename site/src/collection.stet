@@ -24,12 +24,7 @@ pub fn Collection.new(throws: [Throw]) -> Collection {
   claim every find in result.finds { throws.has(find.throw) }
 
   var collection = Collection { finds: [] }
-  for at, throw in throws {
-    invariant every earlier in throws[..at] { covers(collection, earlier) }
-    invariant every find in collection.finds { throws.has(find.throw) }
-
-    _ = collection.add(throw)
-  }
+  for throw in throws { _ = collection.add(throw) }
 
   collection
 }

@@ -24,13 +24,8 @@ pub fn Gait.new(jumps: [Jump]) -> Gait {
   claim every start in 0..jumps.size { result.jumps <= rotated(jumps, start) }
 
   var best: List<Jump> = jumps
-  prove rotated(jumps, 0) == best
   for start in 1..jumps.size {
-    invariant is_same_loop(jumps, best)
-    invariant every earlier in 0..start { best <= rotated(jumps, earlier) }
-
     candidate = jumps[start..] + jumps[..start]
-    prove rotated(jumps, start) == candidate
     if candidate < best { best = candidate }
   }
 
@@ -44,6 +39,7 @@ pub proof fn starting_point_is_ignored(a: [Jump], b: [Jump]) {
 
   (first, second) = (Gait(a).jumps, Gait(b).jumps)
   if first == second {
+    // A rotation leads from a to the gait, and another from there to b.
     same_loop_both_ways(b, second)
     same_loop_carries_over(a, first, b)
   }
