@@ -81,6 +81,7 @@ pub fn Flight.jumps(self) -> [Jump] { @trial.jumps[..min(@landings, @trial.jumps
 pub fn Flight.verdict(self) -> Verdict? {
   // A gait isn't announced until its eight repeats have been played out.
   claim if result is some(:settled(gait)) { has_earned(@jumps(), gait) }
+  claim if result is some(:settled(_)) { @landings >= Trial(@throw).jumps.size }
   claim if result is some(verdict) { verdict == Trial(@throw).verdict }
 
   is_due = match @trial.verdict {
