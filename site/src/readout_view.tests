@@ -36,3 +36,11 @@ test "a stumble says what went wrong, and the next throw starts afresh" {
   expect readout(tab)
     == ["Tripped on a riser after 10 jumps", "That was a long run. Try a throw close by."]
 }
+
+test "after a long approach, the jumps that show are the eight repeats" {
+  tab = open_page()
+  make_throw(tab, Throw { ball: :rubber, push: 5, lift: 28 })
+  wait(30s)
+  expect readout(tab)[0] == "Shuffle: short, long, short, long, long"
+  expect tab.texts(css(".jumps li")).join("") == "21212".repeat(8)
+}

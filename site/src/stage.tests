@@ -3,6 +3,7 @@ import ./driving {
   FakeSpeaker, make_throw, open_page, open_page_with, readout, semitones_climbed, sounds_heard,
 }
 import ./samples { canter, trip, walk }
+import ./tones { note_name }
 
 with test_tabs, Speaker = FakeSpeaker {}
 
@@ -63,4 +64,19 @@ test "a throw ends a replay, but a replay doesn't cost a ball its verdict" {
   tab.click("Play all")
   wait(15s)
   expect tab.count(css(".finds li")) == 2 and tab.count(css(".ball")) == 1
+}
+
+test "the note that's heard is the one that's shown" {
+  tab = open_page()
+  make_throw(tab, trip)
+  wait(6s)
+  :tone(note, ball) = sounds_heard()[2].voice else panic("the third landing is a tone")
+  expect tab.texts(css(".octaves")) == ["{note_name(note)} in eight octaves"] and ball == :rubber
+}
+
+test "a replayed ball has the color of its card from the start" {
+  tab = open_page_with([canter])
+  tab.click("Play Canter")
+  color = tab.attribute(css(".finds li"), "style")
+  expect color is not none and tab.attribute(css(".ball"), "style") == color
 }
