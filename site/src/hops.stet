@@ -42,13 +42,14 @@ pub fn Hop.height_at(self, seconds: F64) -> F64 {
   @upward * seconds - gravity * seconds * seconds / 2.0
 }
 
-// Looks at the ball's height as it reaches the back of each tread in turn.
+// Looks at the ball's height as it reaches the back of each tread in turn. One that arrives
+// exactly in the corner has hit the riser, since it would have no room to take off.
 pub fn Hop.ending(self) -> Ending {
   for tread in 0..=longest_jump {
     level = F64(tread)
     seconds = (level + 1.0 - @spot) / @pace
     height = @height_at(seconds)
-    if height <= level { return @come_down_on(tread) }
+    if height < level { return @come_down_on(tread) }
     if height < level + 1.0 { return Ending { seconds, outcome: :stumbles(:riser) } }
   }
 

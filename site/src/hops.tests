@@ -1,3 +1,5 @@
+import ./throws { all_throws }
+
 fn is_near(a: F64, b: F64) -> Bool { (a - b).abs() < 0.000001 }
 
 test "a hop that was worked out by hand" {
@@ -17,7 +19,17 @@ test "the three ways to stumble" {
   expect Hop { ..hop, upward: 300.0 }.ending().outcome == :stumbles(:overshoot)
 }
 
-test "a ball stays above the stair until its hop ends, and then touches it" (throw: Throw) {
+// After half a second, this ball is exactly three treads along and two risers up.
+test "a ball that arrives in a corner trips, and doesn't bounce on through the stair" {
+  ending = first_hop(Throw { ball: :wood, push: 28, lift: 20 }).ending()
+  expect ending == Ending { seconds: 0.5, outcome: :stumbles(:riser) }
+}
+
+test "a ball stays above the stair until its hop ends, and then touches it" {
+  for throw in all_throws() { check_first_hops(throw) }
+}
+
+fn check_first_hops(throw: Throw) {
   var hop = first_hop(throw)
   for _ in 0..10 {
     ending = hop.ending()
@@ -34,7 +46,7 @@ test "a ball stays above the stair until its hop ends, and then touches it" (thr
         hop = next
       }
       :stumbles(stumble) => expect match stumble {
-        :riser => is_near(distance, height.ceil())
+        :riser => is_near(distance, height.floor() + 1.0)
         :stall => is_near(height, 0.0) and distance <= 1.0
         :overshoot => height >= 6.0
       }
