@@ -6,6 +6,7 @@ import ./guide { identify }
 import ./help_view { Help }
 import ./keys
 import ./notebook
+import ./notes { Notes }
 import ./octaves_view { Octaves }
 import ./playback_view { PlaybackControls }
 import ./readout_view { Readout }
@@ -19,6 +20,10 @@ with Speaker = Synthesizer {}
 
 // A collection is never erased without asking.
 claim before notebook.erase() { dialog.confirm returned true }
+
+// The only other write to storage is the one that records a throw.
+claim before Storage.set() { dialog.confirm returned true or Notes.record returned _ }
+claim never uses Storage.set except [notebook.save, notebook.erase]
 
 view Page() {
   <main class="dark" on.keydown={keys.press(event)}>

@@ -23,6 +23,14 @@ pub fn Collection.new(throws: [Throw]) -> Collection {
   claim every throw in throws { covers(result, throw) }
   claim every find in result.finds { throws.has(find.throw) }
 
+  // Each gait has the first of these throws that finds it.
+  claim every find in result.finds {
+    any at in 0..throws.size {
+      throws[at] == find.throw
+        and every earlier in 0..at { Trial(throws[earlier]).gait() != find.gait }
+    }
+  }
+
   var collection = Collection { finds: [] }
   for throw in throws { _ = collection.add(throw) }
 

@@ -1,34 +1,28 @@
 // What the listener has tried and found, which the browser keeps between visits.
-import json { Json }
 import storage
 import widgets/toasts
 import ./collection { Collection }
 import ./guide { identify }
+import ./notes { Notes }
 import ./throws { Throw }
 import ./trials { Trial }
 
-// `kept` has the first throw that found each gait, and `tried` every throw that has had a verdict.
-data Notes { kept: List<Throw> = [], tried: List<Throw> = [] }
-Notes is Json
+live saved = storage.slot("notebook", Notes())
 
-live notes = storage.slot("notebook", Notes {})
-
-pub live collection = Collection(@notes.value.kept)
-pub live tried = @notes.value.tried
+pub live collection = Collection(@saved.value.kept)
+pub live tried = @saved.value.tried
 
 pub fn record(throw: Throw) {
-  is_new = @notes.change(notes => {
-    if not notes.tried.has(throw) { notes.tried.push(throw) }
-
-    var found = Collection(notes.kept)
-    is_added = found.add(throw)
-    if is_added { notes.kept.push(throw) }
-    is_added
-  })
-
+  is_new = save(throw)
   if is_new and Trial(throw).gait() is some(gait) {
     toasts.show("New gait: {identify(gait).label}", kind: :success)
   }
 }
 
-pub fn erase() { @notes.set(Notes {}) }
+fn save(throw: Throw) -> Bool {
+  claim Notes.record(throw: throw) called
+
+  @saved.change(latest => latest.record(throw))
+}
+
+pub fn erase() { @saved.set(Notes()) }

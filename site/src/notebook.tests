@@ -1,0 +1,59 @@
+import json
+import test_tabs { BrowserTab, css, wait }
+import ./driving { FakeSpeaker, make_throw, open_page, open_page_with }
+import ./samples { canter, trip, walk }
+import ./speaker { Speaker }
+import ./throws { all_throws }
+
+with test_tabs, Speaker = FakeSpeaker {}
+
+fn throws_on_cards(tab: BrowserTab) -> List<Text> { tab.texts(css(".finds .link")) }
+
+test "all 21 gaits can be found one after another, and each has its throw after a reload" {
+  throws = Collection(all_throws()).finds.map(find => find.throw)
+  tab = open_page()
+  tab.click("Tempo 1×")
+  tab.click("Tempo 2×")
+  for throw in throws { make_throw(tab, throw) }
+  wait(15s)
+  tab.reload()
+  expect tab.texts(css("#collection-title")) == ["Collection 21 of 21"]
+  expect throws_on_cards(tab).sorted() == throws.map(throw => throw.label()).sorted()
+}
+
+test "a verdict adds to what another tab has saved, even before this one has heard of it" {
+  tab = open_page()
+  make_throw(tab, walk)
+  tab.store(
+    :local,
+    "notebook",
+    json.fill(`{"kept":?,"tried":?}`, [canter], [canter]),
+    is_heard: false,
+  )
+  wait(6s)
+  tab.reload()
+  expect throws_on_cards(tab) == [walk.label(), canter.label()]
+}
+
+test "a gait that was found while storage was full is saved with the next verdict" {
+  tab = open_page_with([canter])
+  tab.set_storage_full(true)
+  make_throw(tab, walk)
+  wait(6s)
+  tab.set_storage_full(false)
+  make_throw(tab, trip)
+  wait(3s)
+  tab.reload()
+  expect throws_on_cards(tab) == [walk.label(), canter.label()]
+}
+
+test "what has been erased doesn't come back from another tab, or after a reload" {
+  (first, second) = (open_page_with([canter]), open_page())
+  expect throws_on_cards(second) == [canter.label()]
+  first.click("Start over…")
+  first.click("Erase")
+  make_throw(second, walk)
+  wait(6s)
+  first.reload()
+  expect throws_on_cards(first) == [walk.label()]
+}
