@@ -14,7 +14,7 @@ pub fn open_page() -> BrowserTab {
 // The page of someone who has already made these throws.
 pub fn open_page_with(throws: List<Throw>) -> BrowserTab {
   tab = open_page()
-  tab.store(:local, "notebook", json.fill(`{"kept": ?, "tried": ?}`, throws, throws))
+  tab.store(:local, "notebook", json.fill(`{"kept":?,"tried":?}`, throws, throws))
   tab
 }
 

@@ -7,7 +7,7 @@ import ./notes { Notes }
 import ./throws { Throw }
 import ./trials { Trial }
 
-live saved = storage.slot("notebook", Notes())
+live saved = storage.slot("notebook", Notes(), from_text: Notes.from_text)
 
 pub live collection = Collection(@saved.value.kept)
 pub live tried = @saved.value.tried

@@ -57,3 +57,26 @@ test "what has been erased doesn't come back from another tab, or after a reload
   first.reload()
   expect throws_on_cards(first) == [walk.label()]
 }
+
+test "a damaged throw doesn't cost the listener a sound one, even after the next save" {
+  damaged = `{"kept":[{"ball":"rubber","push":15,"lift":20}],`
+    + `"tried":[{"ball":"rubber","push":99,"lift":20}]}`
+  tab = open_page()
+  tab.store(:local, "notebook", damaged)
+  tab.reload()
+  expect throws_on_cards(tab) == [canter.label()]
+  make_throw(tab, walk)
+  wait(6s)
+  expect tab.stored(:local, "notebook")
+    == json.fill(`{"kept":?,"tried":?}`, [canter, walk], [canter, walk])
+  expect tab.stored(:local, "notebook.replaced") == damaged
+}
+
+test "a notebook of every throw can be read, whole or cut short" {
+  kept = Collection(all_throws()).finds.map(find => find.throw)
+  text = json.fill(`{"kept":?,"tried":?}`, kept, all_throws())
+  tab = open_page()
+  tab.store(:local, "notebook", text[..text.size - each(0, 10)])
+  expect throws_on_cards(tab).sorted() == kept.map(throw => throw.label()).sorted()
+  expect tab.count(css(".map .settled, .map .stumbled")) == 1440
+}

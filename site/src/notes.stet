@@ -1,6 +1,7 @@
 // What's saved between visits, and how it may change.
 import json { Json }
 import ./collection { Collection }
+import ./gait { Gait }
 import ./throws { Throw }
 import ./trials { Trial }
 
@@ -8,6 +9,9 @@ import ./trials { Trial }
 pub type Notes { pub readonly kept: List<Throw> = [], pub readonly tried: List<Throw> = [] }
   // Notes are only ever added to.
   claim every method { @extends(old self) }
+  claim every method {
+    if (old self).is_consistent() { @is_consistent() }
+  }
 
 pub Notes is Json
 
@@ -19,7 +23,22 @@ spec fn begins_with(throws: [Throw], start: [Throw]) -> Bool {
   start.size <= throws.size and throws[..start.size] == start
 }
 
-pub fn Notes.new() -> Notes { Notes {} }
+// The page's own notes are always like this, but damaged text may decode to notes that aren't.
+pub spec fn Notes.is_consistent(self) -> Bool {
+  are_distinct(@tried) and every throw in @kept { @tried.has(throw) }
+}
+
+spec fn are_distinct(throws: [Throw]) -> Bool {
+  every later in 0..throws.size {
+    every earlier in 0..later { throws[earlier] != throws[later] }
+  }
+}
+
+pub fn Notes.new() -> Notes {
+  claim result.is_consistent()
+
+  Notes {}
+}
 
 // Returns true if the throw settles into a gait that's new.
 pub fn Notes.record(edit self, throw: Throw) -> Bool {
@@ -44,4 +63,79 @@ pub proof fn no_find_is_lost(earlier: Notes, later: Notes) {
   claim if Collection(earlier.kept) returns before and Collection(later.kept) returns after {
     every find in before.finds { after.finds.has(find) }
   }
+}
+
+// Reads saved text. If it's damaged, the notes are made again from the throws that are still sound.
+pub fn Notes.from_text(text: Str) -> Notes? {
+  claim if result is some(notes) { notes.is_consistent() }
+
+  if json.try_decode<Notes>(text) is some(notes) and is_intact(notes, text) { return notes }
+
+  throws = sound_throws(text)
+  if throws.is_empty() { none } else { rebuilt_from(throws) }
+}
+
+pub proof fn notes_read_back(notes: Notes) {
+  require notes.is_consistent()
+  claim if Notes.from_text(json.encode(notes)) returns again { again == notes }
+}
+
+fn is_intact(notes: Notes, text: Str) -> Bool {
+  claim result == (notes.is_consistent() and json.encode(notes) == text)
+
+  // A list whose name is damaged decodes as an empty one, so only the text shows the loss.
+  json.encode(notes) == text
+    and without_repeats(notes.tried) == notes.tried
+    and notes.kept.all(throw => notes.tried.has(throw))
+}
+
+// This looks at each pair of braces by itself, so it doesn't matter what has become of the rest.
+fn sound_throws(text: Str) -> List<Throw> {
+  text.split('{').list().filter_map(piece => {
+    (fields, some(_)) = piece.cut('}') else return none
+    json.try_decode<Throw>("\{{fields}}")
+  })
+}
+
+spec fn produces(throw: Throw, gait: Gait) -> Bool {
+  Trial(throw) returns _ and Trial(throw).gait() == gait
+}
+
+fn rebuilt_from(throws: [Throw]) -> Notes {
+  claim every throw: Throw { result.tried.has(throw) == throws.has(throw) }
+  claim every throw in throws {
+    if Trial(throw) returns trial and trial.gait() is some(gait) {
+      any it in result.kept { produces(it, gait) }
+    }
+  }
+
+  claim result.is_consistent()
+
+  finds = Collection(throws).finds
+  kept = finds.map(find => find.throw)
+  prove every at in 0..finds.size { produces(kept[at], finds[at].gait) }
+  prove every find in finds {
+    any it in kept { produces(it, find.gait) }
+  }
+
+  Notes { kept, tried: without_repeats(throws) }
+}
+
+fn without_repeats(throws: [Throw]) -> List<Throw> {
+  claim are_distinct(result) and every throw: Throw { result.has(throw) == throws.has(throw) }
+  claim if are_distinct(throws) { result == throws }
+
+  var firsts = List<Throw>(), seen = Set<Throw>()
+  for at, throw in throws {
+    invariant every it: Throw {
+      seen.has(it) == firsts.has(it) and firsts.has(it) == throws[..at].has(it)
+    }
+
+    invariant are_distinct(firsts)
+    invariant if are_distinct(throws) { firsts == throws[..at] }
+
+    if seen.add(throw) { firsts.push(throw) }
+  }
+
+  firsts
 }
