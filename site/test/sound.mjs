@@ -1,0 +1,147 @@
+#!/usr/bin/env node
+// Plays the built page in Chromium, and listens to what comes out.
+import assert from "node:assert/strict"
+import { readFileSync } from "node:fs"
+import { after, test } from "node:test"
+import { openSite } from "./support/chromium.mjs"
+import { Recording, sampleRate, sum } from "./support/recording.mjs"
+
+const recorder = readFileSync(new URL("support/recorder.js", import.meta.url), "utf8")
+const site = await openSite(process.env.SITE, recorder)
+after(() => site.close())
+
+// Records a first visit. `steps` runs in the page, so it sees only a listener and the settings.
+async function record(chosen, steps) {
+  const settings = JSON.stringify({ sampleRate, frameRate: 30, ...chosen })
+  await site.visit()
+  return new Recording(...(await site.evaluate(`record(${settings}, ${steps})`)))
+}
+
+function assertWithin(low, value, high) {
+  assert.ok(low <= value && value <= high, `${value} isn't from ${low} to ${high}`)
+}
+
+// Push 15 with lift 20 leaves B♭ at 74 risers a second, and comes down on C at 66. That takes
+// 140 / 280 of the stair's seconds, which is a third of a second at the usual tempo.
+const firstLanding = 1 / 3
+
+// Each tread that the stair turns first, in 4/9 of a second, makes the note a semitone higher.
+function recordOneTone({ ball = "Rubber", semitones = 0, frameRate = 30, seconds }) {
+  return record({ ball, semitones, frameRate, seconds }, async (listener, { ball, semitones }) => {
+    if (semitones > 0) await listener.wait(((semitones + 0.5) * 4) / 9)
+    await listener.throw(ball, 15, 20)
+    await listener.wait(0.4)
+    await listener.click("Pause")
+  })
+}
+
+for (const [semitones, name] of "C C♯ D E♭ E F F♯ G A♭ A B♭ B".split(" ").entries()) {
+  const ball = ["Wood", "Rubber", "Glass"][semitones % 3]
+
+  test(`${ball} on ${name} sounds that note in several octaves, and nothing else`, async () => {
+    const sound = await recordOneTone({ ball, semitones, seconds: 1.5 + semitones / 2 })
+    const tone = sound.between(sound.onset, sound.onset + 0.1)
+    const lowest = 55 * 2 ** ((semitones - 9) / 12)
+    const shares = [1, 2, 4, 8, 16, 32, 64, 128].map(times => tone.shareAt(lowest * times))
+    assertWithin(0.1, tone.level, 0.3)
+    assertWithin(0.95, sum(shares), 1.01)
+    assertWithin(5, shares.filter(share => share > 0.001).length, 8)
+
+    // Every note is centered on the C at 523 Hz, which is why the scale never gets anywhere. The
+    // filter and the echo shift that, by less than a whole tone.
+    const middle = lowest * 2 ** (sum(shares.map((share, octave) => share * octave)) / sum(shares))
+    assertWithin(466, middle, 587)
+  })
+}
+
+test("a tone starts 50 ms after its landing, wherever that falls between frames", async () => {
+  for (const frameRate of [22, 29, 60, 144]) {
+    const sound = await recordOneTone({ frameRate, seconds: 0.5 })
+
+    // The limiter looks ahead by 6 ms.
+    assertWithin(0.055, sound.onset - firstLanding, 0.057)
+  }
+})
+
+test("wood dies away first and glass last, and all of them end in silence", async () => {
+  const levels = []
+  for (const ball of ["Wood", "Rubber", "Glass"]) {
+    const sound = await recordOneTone({ ball, seconds: 5 })
+    levels.push(sound.between(0.8, 1.2).level)
+    assertWithin(0, sound.between(4, 5).peak, 0.0001)
+  }
+  assert.ok(0 < levels[0] && levels[0] < levels[1] && levels[1] < levels[2], `${levels}`)
+})
+
+test("a stumble is a thud that falls", async () => {
+  const sound = await record({ seconds: 1 }, async listener => {
+    await listener.throw("Rubber", 1, 1)
+    await listener.wait(1)
+  })
+  const pitches = Array.from({ length: 100 }, (_, i) => 10 * (i + 1))
+  const pitchAfter = seconds => {
+    const part = sound.between(sound.onset + seconds, sound.onset + seconds + 0.05)
+    return pitches.reduce((best, it) => (part.shareAt(it) > part.shareAt(best) ? it : best))
+  }
+  assertWithin(0.1, sound.peak, 0.5)
+  assertWithin(220, pitchAfter(0), 260)
+  assertWithin(130, pitchAfter(0.15), 170)
+})
+
+test("an earlier ball is softer than the latest", async () => {
+  const latest = await recordOneTone({ seconds: 1 })
+  const earlier = await record({ seconds: 1 }, async listener => {
+    await listener.throw("Rubber", 15, 20)
+    await listener.wait(0.2)
+    await listener.throw("Rubber", 15, 20)
+    await listener.wait(0.2)
+  })
+  assertWithin(0.25, earlier.level / latest.level, 0.5)
+})
+
+// This ball is on the right of the ring after 1.5 seconds, and on the left two seconds later.
+test("a ball is heard on the side where it lands", async () => {
+  const sound = await record({ seconds: 4 }, async listener => {
+    await listener.throw("Rubber", 15, 20)
+    await listener.wait(4)
+  })
+  assertWithin(0.5, sound.between(1.5, 2).balance, 0.9)
+  assertWithin(-0.9, sound.between(3.5, 4).balance, -0.5)
+})
+
+test("landings during a phone call aren't saved up, and the next throw is heard", async () => {
+  const sound = await record({ seconds: 4 }, async listener => {
+    await listener.throw("Rubber", 18, 20)
+    listener.takePhoneCall()
+    await listener.wait(3)
+    await listener.throw("Rubber", 15, 20)
+    await listener.wait(1)
+  })
+  assertWithin(0.055, sound.onset - 3 - firstLanding, 0.057)
+})
+
+test("handfuls at the highest tempo don't clip", async () => {
+  const sound = await record({ seconds: 4 }, async listener => {
+    for (const label of ["Tempo 1×", "Tempo 2×"]) await listener.click(label)
+    await listener.throw("Glass", 15, 20)
+    for (let i = 0; i < 5; i++) await listener.click("Throw a handful")
+    await listener.wait(4)
+  })
+  assertWithin(0.1, sound.peak, 0.99)
+})
+
+function recordReplay(button) {
+  return record({ button, seconds: 5 }, async (listener, { button }) => {
+    const upTo = most => Array.from({ length: most }, (_, i) => i + 1)
+    const throwsOf = ball => upTo(48).flatMap(push => upTo(30).map(lift => ({ ball, push, lift })))
+    await listener.haveThrown(["glass", "rubber", "wood"].flatMap(throwsOf))
+    await listener.click(button)
+    await listener.wait(5)
+  })
+}
+
+test("all 21 gaits together don't clip, and are about as loud as one", async () => {
+  const [one, all] = [await recordReplay("Play Canter"), await recordReplay("Play all")]
+  assertWithin(0.1, all.peak, 0.99)
+  assertWithin(0.7, all.level / one.level, 1.4)
+})
