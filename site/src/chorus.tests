@@ -1,5 +1,5 @@
 import ./collection { Collection }
-import ./samples { canter, walk }
+import ./samples { canter, walk, walk_landings }
 import ./throws { all_throws }
 
 test "a ball that joins late climbs a fifth above the first, and stays there" {
@@ -26,4 +26,26 @@ test "every gait can play at once without a stumble, and a seat that's left is f
   expect chorus.members.size == 20
   chorus.join(finds[2], 0)
   expect chorus.members[20].seat == 4
+}
+
+test "a touch says how long ago it was in the chorus's seconds, at any frame rate" (frame: u8) {
+  var chorus = Chorus()
+  chorus.join(Collection([walk]).finds[0], 0)
+  seconds = 0.01 + F64(frame) / 100.0
+  var clock = 0.0, times = List<F64>()
+  while times.size < 4 {
+    clock += seconds
+    for touch in chorus.advance(seconds) { times.push(clock - touch.seconds_ago) }
+  }
+
+  for i, landing in walk_landings { expect (times[i] - landing * 2.75 / 3.5).abs() < 0.00001 }
+}
+
+test "the first five balls make a major ninth, and climb seven treads in two seconds" {
+  var chorus = Chorus()
+  for find in Collection(all_throws()).finds[..5] { chorus.join(find, 10) }
+  _ = chorus.advance(2.0)
+  for i, semitones in [0, 7, 4, 11, 2] {
+    expect (chorus.members[i].flight.place().along - 17.5 - F64(semitones)).abs() < 0.0001
+  }
 }

@@ -1,8 +1,10 @@
 import test_tabs { css, wait }
+import ./collection { Collection }
 import ./driving {
   FakeSpeaker, make_throw, open_page, open_page_with, readout, semitones_climbed, sounds_heard,
 }
-import ./samples { canter, trip, walk }
+import ./samples { canter, trip, walk, walk_landings }
+import ./throws { Ball, all_throws }
 import ./tones { note_name }
 
 with test_tabs, Speaker = FakeSpeaker {}
@@ -79,4 +81,62 @@ test "a replayed ball has the color of its card from the start" {
   tab.click("Play Canter")
   color = tab.attribute(css(".finds li"), "style")
   expect color is not none and tab.attribute(css(".ball"), "style") == color
+}
+
+// When each landing was, going by the frame that played it and how late it said it was.
+fn landing_times(frames: Int) -> List<F64> {
+  var times = List<F64>()
+  for frame in 0..frames {
+    wait(200ms)
+    for sound in sounds_heard()[times.size..] {
+      expect 0.0 <= sound.seconds_late <= 0.2
+      times.push(0.2 * F64(frame) - sound.seconds_late)
+    }
+  }
+
+  times
+}
+
+test "notes keep the ball's rhythm and not the frames', at every tempo, thrown or replayed" {
+  tab = open_page_with([walk])
+  clicks = each(0..4)
+  for label in ["1×", "2×", "4×"][..clicks] { tab.click("Tempo {label}") }
+  is_replay = each(false, true)
+  if is_replay { tab.click("Play Walk") } else { make_throw(tab, walk) }
+
+  // This ball climbs 2.75 treads in each of its own seconds, and a replay climbs 3.5.
+  rate = [1.5, 3.0, 6.0, 0.75][clicks] * if is_replay { 3.5 / 2.75 } else { 1.0 }
+  times = landing_times(20)
+  for i in 1..4 {
+    expect (times[i] - times[0] - (walk_landings[i] - walk_landings[0]) / rate).abs() < 0.0001
+  }
+}
+
+test "replayed balls share the power of one" {
+  (balls, volume) = each((1, 1.0), (4, 0.5), (16, 0.25))
+  tab = open_page_with(Collection(all_throws()).finds[..balls].map(find => find.throw))
+  tab.click("Play all")
+  wait(1s)
+  expect sounds_heard().size >= balls and sounds_heard().all(sound => sound.volume == volume)
+}
+
+test "earlier balls share three tenths of the latest one's volume" {
+  tab = open_page()
+  for _ in 0..5 { tab.click("Throw") }
+  wait(1s)
+  expect sounds_heard()[..5].map(sound => sound.volume) == [0.15, 0.15, 0.15, 0.15, 1.0]
+}
+
+test "each ball is heard in its own voice" {
+  ball = each(Ball.wood, Ball.rubber, Ball.glass)
+  make_throw(open_page(), Throw { ..canter, ball })
+  wait(1s)
+  expect sounds_heard()[0].voice == :tone(0, ball)
+}
+
+test "each control that can start a sound wakes the speaker" {
+  tab = open_page_with([walk])
+  expect Speaker.wake.calls.size == 0
+  tab.click(each("Throw a handful", "Play Walk", "Play all", "Pause", "Mute"))
+  expect Speaker.wake.calls.size == 1
 }
