@@ -1,7 +1,7 @@
 // One ball on the stair, as time passes. Its verdict is known from the start, but is kept back
 // until the ball has made every hop that leads to it.
 import ./gait { Gait, Jump }
-import ./hops { Hop, first_hop }
+import ./hops { Hop, first_hop, hop_after, jump_after }
 import ./repeats { has_earned }
 import ./throws { Ball, Throw }
 import ./trials { Trial, Verdict }
@@ -38,6 +38,10 @@ pub type Flight {
   left_at: F64? = none,
 }
   claim @trial == Trial(@throw)
+  // The ball that's drawn makes the hops that were judged, and counts one landing for each.
+  claim identical(hop_after(@throw, @landings), some(@arc.hop))
+  claim every made in 0..@trial.jumps.size { jump_after(@throw, made) == @trial.jumps[made] }
+  claim if @stumbled_at is not none { jump_after(@throw, @landings) is none }
 
 // The ball leaves the middle of `tread` after `delay` seconds.
 pub fn Flight.new(throw: Throw, tread: Int, delay: F64 = 0.0) -> Flight {
@@ -45,10 +49,28 @@ pub fn Flight.new(throw: Throw, tread: Int, delay: F64 = 0.0) -> Flight {
   Flight { throw, trial: Trial(throw), arc, clock: -delay }
 }
 
+spec fn are_heard(touches: [Touch], before: Flight, after: Flight) -> Bool {
+  stumbles = if after.has_stumbled() and not before.has_stumbled() { 1 } else { 0 }
+  touches.size == after.landings - before.landings + stumbles
+    and after.arc.tread == (touches.last()?.tread else before.arc.tread)
+    and every i in 0..touches.size {
+      jump = jump_after(before.throw, before.landings + i)
+      from = if i == 0 { before.arc.tread } else { touches[i - 1].tread }
+      touches[i].is_stumble == (jump is none) and touches[i].tread == from + (jump else 0)
+    }
+}
+
 pub fn Flight.advance(edit self, seconds: F64) -> List<Touch> {
+  // Each hop that ends is heard once, on the tread that its jump leads to.
+  claim are_heard(result, old self, self)
+  claim @throw == old @throw and if (old self).verdict() is some(given) { @verdict() == given }
+
   @clock += seconds
   var touches = List<Touch>()
   while @stumbled_at is none {
+    invariant @throw == old @throw and are_heard(touches, old self, self)
+    invariant @landings >= old @landings and if (old self).has_stumbled() { @has_stumbled() }
+
     ending = @arc.hop.ending()
     ended = @arc.began + ending.seconds
     if @clock < ended { break }
@@ -70,6 +92,8 @@ pub fn Flight.advance(edit self, seconds: F64) -> List<Touch> {
 }
 
 fn Flight.begin(edit self, arc: Arc) {
+  proved require not @has_stumbled() and identical(hop_after(@throw, @landings + 1), some(arc.hop))
+
   @earlier_arcs.retain(it => it.began + it.hop.ending().seconds > arc.began - trail_seconds)
   @earlier_arcs.push(replace(edit @arc, arc))
   @landings += 1
@@ -83,6 +107,7 @@ pub fn Flight.verdict(self) -> Verdict? {
   claim if result is some(:settled(gait)) { has_earned(@jumps(), gait) }
   claim if result is some(:settled(_)) { @landings >= Trial(@throw).jumps.size }
   claim if result is some(verdict) { verdict == Trial(@throw).verdict }
+  claim if @has_stumbled() { result is not none }
 
   is_due = match @trial.verdict {
     :settled(_) => @landings >= @trial.jumps.size

@@ -45,6 +45,8 @@ pub fn Hop.height_at(self, seconds: F64) -> F64 {
 // Looks at the ball's height as it reaches the back of each tread in turn. One that arrives
 // exactly in the corner has hit the riser, since it would have no room to take off.
 pub fn Hop.ending(self) -> Ending {
+  claim never panics
+
   for tread in 0..=longest_jump {
     level = F64(tread)
     seconds = (level + 1.0 - @spot) / @pace
@@ -66,4 +68,18 @@ fn Hop.come_down_on(self, tread: Int) -> Ending {
   kick = @ball.nose_kick + (@ball.back_kick - @ball.nose_kick) * spot
   next = Hop { ..self, spot, upward: @ball.bounce * downward + kick }
   Ending { seconds, outcome: :lands(jump, next) }
+}
+
+// The hop that a thrown ball makes after this many landings, or none if it has stumbled by then.
+pub spec fn hop_after(throw: Throw, landings: Int) -> Hop? {
+  if landings <= 0 { return first_hop(throw) }
+
+  before = try hop_after(throw, landings - 1)
+  if before.ending().outcome is :lands(_, next) { next } else { none }
+}
+
+// How many treads that hop climbs, or none if the ball stumbles.
+pub spec fn jump_after(throw: Throw, landings: Int) -> Jump? {
+  hop = try hop_after(throw, landings)
+  if hop.ending().outcome is :lands(jump, _) { jump } else { none }
 }
