@@ -42,6 +42,10 @@ pub type Flight {
   claim identical(hop_after(@throw, @landings), some(@arc.hop))
   claim every made in 0..@trial.jumps.size { jump_after(@throw, made) == @trial.jumps[made] }
   claim if @stumbled_at is not none { jump_after(@throw, @landings) is none }
+  // Only a ball that has its verdict fades out.
+  claim if @left_at is not none and @stumbled_at is none {
+    @trial.verdict is :settled(_) and @landings >= @trial.jumps.size
+  }
 
 // The ball leaves the middle of `tread` after `delay` seconds.
 pub fn Flight.new(throw: Throw, tread: Int, delay: F64 = 0.0) -> Flight {
@@ -132,7 +136,11 @@ pub fn Flight.fallen(self) -> F64 {
 }
 
 // Starts to fade the ball out, if nothing has yet.
-pub fn Flight.leave(edit self) { @left_at = @left_at else @clock }
+pub fn Flight.leave(edit self) {
+  proved require @verdict() is not none
+
+  @left_at = @left_at else @clock
+}
 
 pub fn Flight.opacity(self) -> F64 {
   since = @stumbled_at else @left_at else return 1.0
@@ -140,7 +148,11 @@ pub fn Flight.opacity(self) -> F64 {
   1.0 - faded * faded
 }
 
-pub fn Flight.is_gone(self) -> Bool { @opacity() <= 0.0 }
+pub fn Flight.is_gone(self) -> Bool {
+  claim if result { @verdict() is not none }
+
+  @opacity() <= 0.0
+}
 
 // Where the ball is, or where it stumbled.
 pub fn Flight.place(self) -> Place { @arc.place_at(@stumbled_at else @clock) }

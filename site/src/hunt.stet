@@ -20,6 +20,8 @@ pub data News {
   decided: List<Throw> = [],
 }
 
+spec fn waiting(flights: [Flight]) -> [Flight] { flights.filter(it => it.verdict() is none) }
+
 pub fn Hunt.new() -> Hunt { Hunt {} }
 
 pub fn Hunt.launch(edit self, throw: Throw, tread: Int, companions: [Throw] = []) {
@@ -60,12 +62,37 @@ fn Hunt.follow_a_survivor(edit self) {
 }
 
 fn Hunt.thin_out(edit self) {
+  // A ball only goes without its verdict if 40 later ones are still waiting for theirs.
+  spec before = waiting(old @others)
+  claim identical(waiting(@others), before[max(before.size - 40, 0)..])
+  claim @others.size <= 40 and identical(self, Hunt { ..old self, others: @others })
+
+  proof no_waiting_ball_is_gone(@others)
   @others.retain(flight => not flight.is_gone())
-  if @others.size > most_others { @others.retain(flight => flight.verdict() is none) }
+  prove identical(waiting(@others), before)
+  if @others.size <= most_others { return }
+
+  @others.retain(flight => flight.verdict() is none)
+  prove identical(@others[..], before)
   @others.remove_range(0, max(@others.size - most_others, 0))
+  proof filter_all(@others, it => it.verdict() is none)
+}
+
+proof fn no_waiting_ball_is_gone(flights: [Flight]) {
+  claim identical(waiting(flights.filter(flight => not flight.is_gone())), waiting(flights))
+
+  if flights.size > 0 { no_waiting_ball_is_gone(flights[..flights.size - 1]) }
 }
 
 fn advance_one(edit flight: Flight, seconds: F64, edit decided: List<Throw>) -> List<Touch> {
+  // A throw is reported in the frame when it gets its verdict, and in no other.
+  claim decided
+    == if (old flight).verdict() is none and flight.verdict() is not none {
+      old decided + [(old flight).throw]
+    } else {
+      old decided
+    }
+
   was_open = flight.verdict() is none
   touches = flight.advance(seconds)
   if was_open and flight.verdict() is not none { decided.push(flight.throw) }

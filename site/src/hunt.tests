@@ -25,3 +25,37 @@ test "a handful at the map's corner has only the throws that exist" {
   corner = Throw { ball: :glass, push: 48, lift: 1 }
   expect corner.neighbors().map(it => (it.push, it.lift)) == [(47, 1), (47, 2), (48, 2)]
 }
+
+test "balls that have their verdicts make room before one that's still waiting" {
+  var hunt = Hunt()
+  hunt.launch(canter, 0)
+  for _ in 0..39 { hunt.launch(trip, 0) }
+  expect hunt.advance(2.3).decided.size == 39
+  for _ in 0..40 { hunt.launch(walk, 0) }
+  expect hunt.verdicts_within(30) == List.filled(40, walk) + [canter]
+}
+
+type Step = throw(Throw) | handful(Throw) | replay | frame(tenths: u8)
+
+// The model is a list of the throws that are owed a verdict.
+test "short of a crowd, every ball gets exactly one verdict" (steps: List<Step>) {
+  var hunt = Hunt(), owed = List<Throw>()
+  for step in steps + [Step.frame(255), :frame(255), :frame(255), :frame(255)] {
+    match step {
+      :throw(throw) => if owed.size + 1 <= 40 {
+        hunt.launch(throw, 0)
+        owed.push(throw)
+      }
+      :handful(throw) => if owed.size + 9 <= 40 {
+        hunt.launch(throw, 0, companions: throw.neighbors())
+        owed.extend(throw.neighbors() + [throw])
+      }
+      :replay => hunt.stop_following()
+      :frame(tenths) => for throw in hunt.advance(F64(tenths) / 10.0).decided {
+        _ = owed.remove(owed.find(throw) else panic("this verdict wasn't owed"))
+      }
+    }
+  }
+
+  expect owed.is_empty()
+}
