@@ -72,6 +72,7 @@ pub fn Flight.advance(edit self, seconds: F64) -> List<Touch> {
   @clock += seconds
   var touches = List<Touch>()
   while @stumbled_at is none {
+    // The touches so far account for the hops so far.
     invariant @throw == old @throw and are_heard(touches, old self, self)
     invariant @landings >= old @landings and if (old self).has_stumbled() { @has_stumbled() }
 

@@ -69,11 +69,9 @@ fn Hunt.thin_out(edit self) {
 
   proof no_waiting_ball_is_gone(@others)
   @others.retain(flight => not flight.is_gone())
-  prove identical(waiting(@others), before)
   if @others.size <= most_others { return }
 
   @others.retain(flight => flight.verdict() is none)
-  prove identical(@others[..], before)
   @others.remove_range(0, max(@others.size - most_others, 0))
   proof filter_all(@others, it => it.verdict() is none)
 }

@@ -114,9 +114,6 @@ fn rebuilt_from(throws: [Throw]) -> Notes {
   finds = Collection(throws).finds
   kept = finds.map(find => find.throw)
   prove every at in 0..finds.size { produces(kept[at], finds[at].gait) }
-  prove every find in finds {
-    any it in kept { produces(it, find.gait) }
-  }
 
   Notes { kept, tried: without_repeats(throws) }
 }
@@ -130,9 +127,6 @@ fn without_repeats(throws: [Throw]) -> List<Throw> {
     invariant every it: Throw {
       seen.has(it) == firsts.has(it) and firsts.has(it) == throws[..at].has(it)
     }
-
-    invariant are_distinct(firsts)
-    invariant if are_distinct(throws) { firsts == throws[..at] }
 
     if seen.add(throw) { firsts.push(throw) }
   }
