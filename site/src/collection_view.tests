@@ -81,6 +81,14 @@ test "a hint shows where to look, until the gait is found" {
   expect tab.count(css(".hinted")) == 0 and tab.count(css(".missing button")) == 20
 }
 
+test "choosing a hint again puts it away" {
+  tab = open_page()
+  for shown in [1, 0] {
+    tab.click("Hint for Vault")
+    expect tab.count(css(".hinted")) == shown
+  }
+}
+
 test "a full collection says so, and all of it can be played" {
   tab = open_page_with(Collection(all_throws()).finds.map(find => find.throw))
   expect tab.texts(css("#collection-title")) == ["Collection 21 of 21"]

@@ -11,10 +11,14 @@ pub fn open_page() -> BrowserTab {
   tab
 }
 
+pub fn notebook_text(kept: List<Throw>, tried: List<Throw>) -> Text {
+  json.fill(`{"kept":?,"tried":?}`, kept, tried)
+}
+
 // The page of someone who has already made these throws.
 pub fn open_page_with(throws: List<Throw>) -> BrowserTab {
   tab = open_page()
-  tab.store(:local, "notebook", json.fill(`{"kept":?,"tried":?}`, throws, throws))
+  tab.store(:local, "notebook", notebook_text(throws, throws))
   tab
 }
 

@@ -59,3 +59,9 @@ test "short of a crowd, every ball gets exactly one verdict" (steps: List<Step>)
 
   expect owed.is_empty()
 }
+
+test "when a single throw trips, the page stays with it and doesn't follow an earlier ball" {
+  var hunt = Hunt()
+  for throw in [canter, trip] { hunt.launch(throw, 0) }
+  expect hunt.verdicts_within(3) == [trip] and hunt.followed?.throw == trip
+}

@@ -30,8 +30,16 @@ test "letting go off the map calls the throw off" {
   tab = open_page()
   tab.point_at(css(".map"), 105.0, 55.0)
   tab.pointer_down()
-  tab.point_at(css(".map"), -40.0, 55.0)
+  (x, y) = each((-40.0, 55.0), (105.0, -10.0))
+  tab.point_at(css(".map"), x, y)
   tab.pointer_up()
+  expect aimed_at(tab) == "15, 20" and readout(tab)[0] == before_any_throw
+}
+
+test "a right click on the map doesn't aim or throw" {
+  tab = open_page()
+  tab.point_at(css(".map"), 105.0, 55.0)
+  tab.right_click(css(".map"))
   expect aimed_at(tab) == "15, 20" and readout(tab)[0] == before_any_throw
 }
 

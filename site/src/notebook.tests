@@ -1,6 +1,5 @@
-import json
 import test_tabs { BrowserTab, css, wait }
-import ./driving { FakeSpeaker, make_throw, open_page, open_page_with }
+import ./driving { FakeSpeaker, make_throw, notebook_text, open_page, open_page_with }
 import ./samples { canter, trip, walk }
 import ./speaker { Speaker }
 import ./throws { all_throws }
@@ -24,12 +23,7 @@ test "all 21 gaits can be found one after another, and each has its throw after 
 test "a verdict adds to what another tab has saved, even before this one has heard of it" {
   tab = open_page()
   make_throw(tab, walk)
-  tab.store(
-    :local,
-    "notebook",
-    json.fill(`{"kept":?,"tried":?}`, [canter], [canter]),
-    is_heard: false,
-  )
+  tab.store(:local, "notebook", notebook_text([canter], [canter]), is_heard: false)
   wait(6s)
   tab.reload()
   expect throws_on_cards(tab) == [walk.label(), canter.label()]
@@ -67,16 +61,31 @@ test "a damaged throw doesn't cost the listener a sound one, even after the next
   expect throws_on_cards(tab) == [canter.label()]
   make_throw(tab, walk)
   wait(6s)
-  expect tab.stored(:local, "notebook")
-    == json.fill(`{"kept":?,"tried":?}`, [canter, walk], [canter, walk])
+  expect tab.stored(:local, "notebook") == notebook_text([canter, walk], [canter, walk])
   expect tab.stored(:local, "notebook.replaced") == damaged
 }
 
 test "a notebook of every throw can be read, whole or cut short" {
   kept = Collection(all_throws()).finds.map(find => find.throw)
-  text = json.fill(`{"kept":?,"tried":?}`, kept, all_throws())
+  text = notebook_text(kept, all_throws())
   tab = open_page()
   tab.store(:local, "notebook", text[..text.size - each(0, 10)])
   expect throws_on_cards(tab).sorted() == kept.map(throw => throw.label()).sorted()
   expect tab.count(css(".map .settled, .map .stumbled")) == 1440
+}
+
+test "the last throw of all is added to a full notebook, and nothing else changes" {
+  kept = Collection(all_throws()).finds.map(find => find.throw)
+  others = all_throws().filter(throw => throw != trip)
+  tab = open_page()
+  tab.store(:local, "notebook", notebook_text(kept, others))
+  make_throw(tab, trip)
+  wait(2s)
+  expect tab.stored(:local, "notebook") == notebook_text(kept, others + [trip])
+}
+
+test "the ball that opens the page collects nothing" {
+  tab = open_page()
+  wait(15s)
+  expect tab.count(css(".ball")) == 1 and tab.stored(:local, "notebook") is none
 }

@@ -43,6 +43,14 @@ test "the hunt goes on in silence while it's muted" {
   expect not sounds_heard().is_empty()
 }
 
+test "notes are still shown while the page is muted" {
+  tab = open_page()
+  tab.click("Mute")
+  make_throw(tab, canter)
+  wait(1s)
+  expect tab.texts(css(".octaves")) == ["D in eight octaves"]
+}
+
 test "for someone who prefers less motion, nothing moves until they throw" {
   tab = open_blank_tab()
   tab.set_reduced_motion(true)

@@ -73,6 +73,11 @@ test("wood dies away first and glass last, and all of them end in silence", asyn
   assert.ok(0 < levels[0] && levels[0] < levels[1] && levels[1] < levels[2], `${levels}`)
 })
 
+test("the stairwell echoes after a tone has stopped", async () => {
+  const sound = await recordOneTone({ ball: "Wood", seconds: 2 })
+  assertWithin(0.0001, sound.between(1.5, 1.7).level, 0.01)
+})
+
 test("a stumble is a thud that falls", async () => {
   const sound = await record({ seconds: 1 }, async listener => {
     await listener.throw("Rubber", 1, 1)
