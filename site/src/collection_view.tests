@@ -56,6 +56,7 @@ test "saved text can't add a gait that wasn't earned, or stop the hunt" {
   make_throw(tab, walk)
   wait(6s)
   expect tab.texts(css(".finds li")) == [walk_card]
+  expect tab.stored(:local, "notebook.unread") == `{"kept":[{"ball":"lead","push":99}]}`
 }
 
 test "gaits are still collected for this visit when storage is full" {
