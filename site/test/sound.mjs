@@ -137,9 +137,7 @@ test("handfuls at the highest tempo don't clip", async () => {
 
 function recordReplay(button) {
   return record({ button, seconds: 5 }, async (listener, { button }) => {
-    const upTo = most => Array.from({ length: most }, (_, i) => i + 1)
-    const throwsOf = ball => upTo(48).flatMap(push => upTo(30).map(lift => ({ ball, push, lift })))
-    await listener.haveThrown(["glass", "rubber", "wood"].flatMap(throwsOf))
+    await listener.haveMadeEveryThrow()
     await listener.click(button)
     await listener.wait(5)
   })

@@ -33,6 +33,32 @@
     }
   }
 
+  // Offline rendering takes as long as it needs, so what would overload a device is counted.
+  const oscillators = []
+  let waves = 0
+
+  window.OscillatorNode = class extends OscillatorNode {
+    span = { from: Infinity, to: Infinity }
+
+    start(when) {
+      super.start(when)
+      this.span.from = when
+      oscillators.push(this.span)
+    }
+
+    stop(when) {
+      super.stop(when)
+      if (this.span.to > now) this.span.to = when
+    }
+  }
+
+  window.PeriodicWave = class extends PeriodicWave {
+    constructor(...parameters) {
+      super(...parameters)
+      waves++
+    }
+  }
+
   const settle = () => scheduler.postTask(() => {})
 
   async function drawFrame() {
@@ -67,7 +93,11 @@
     },
 
     // The page takes this for another tab's save.
-    async haveThrown(throws) {
+    async haveMadeEveryThrow() {
+      const upTo = most => Array.from({ length: most }, (_, i) => i + 1)
+      const throws = ["glass", "rubber", "wood"].flatMap(ball =>
+        upTo(48).flatMap(push => upTo(30).map(lift => ({ ball, push, lift }))),
+      )
       const [key, newValue] = ["notebook", JSON.stringify({ kept: throws, tried: throws })]
       localStorage.setItem(key, newValue)
       dispatchEvent(new StorageEvent("storage", { key, newValue, storageArea: localStorage }))
@@ -79,13 +109,22 @@
     },
   }
 
-  // Returns the samples of the left and right channels.
-  window.record = async (chosen, steps) => {
+  async function perform(chosen, steps) {
     settings = chosen
     while (!document.querySelector(".ball") || frameRequests.size === 0) await settle()
     await drawFrame()
     await steps(listener, settings)
+  }
 
+  window.measureLoad = async (chosen, steps) => {
+    await perform(chosen, steps)
+    const runningAt = time => oscillators.filter(it => it.from <= time && time < it.to).length
+    return { waves, mostAtOnce: Math.max(...oscillators.map(it => runningAt(it.from))) }
+  }
+
+  // Returns the samples of the left and right channels.
+  window.record = async (chosen, steps) => {
+    await perform(chosen, steps)
     const buffer = await context.startRendering()
     return [0, 1].map(channel => [...buffer.getChannelData(channel)])
   }
