@@ -32,3 +32,39 @@ test("all 21 gaits at twice the tempo are no more than a device can play", async
     await listener.wait(seconds)
   })
 })
+
+// Each way to fill the stair, kept up for the whole time.
+const crowds = {
+  "a replay of every gait": async (listener, { tempo, seconds }) => {
+    await listener.haveMadeEveryThrow()
+    await listener.setTempo(tempo)
+    await listener.click("Play all")
+    await listener.wait(seconds)
+  },
+
+  "handful after handful": async (listener, { tempo, seconds }) => {
+    await listener.setTempo(tempo)
+    await listener.throw("Glass", 15, 20)
+    for (let i = 0; i < 5 * seconds; i++) {
+      await listener.click("Throw a handful")
+      await listener.wait(0.2)
+    }
+  },
+
+  "a replay over a crowd that stumbles": async (listener, { tempo, seconds }) => {
+    await listener.haveMadeEveryThrow()
+    await listener.setTempo(tempo)
+    await listener.throw("Rubber", 40, 10)
+    for (let i = 0; i < 4; i++) await listener.click("Throw a handful")
+    await listener.click("Play all")
+    await listener.wait(seconds)
+  },
+}
+
+for (const [crowd, steps] of Object.entries(crowds)) {
+  for (const [tempo, frameRate] of [["½×", 20], ["1×", 20], ["2×", 20], ["4×", 20], ["4×", 5]]) {
+    test(`a device can play ${crowd}, at ${tempo} and ${frameRate} frames a second`, async () => {
+      await assertPlayable({ tempo, frameRate }, steps)
+    })
+  }
+}

@@ -127,7 +127,7 @@ test("landings during a phone call aren't saved up, and the next throw is heard"
 
 test("handfuls at the highest tempo don't clip", async () => {
   const sound = await record({ seconds: 4 }, async listener => {
-    for (const label of ["Tempo 1×", "Tempo 2×"]) await listener.click(label)
+    await listener.setTempo("4×")
     await listener.throw("Glass", 15, 20)
     for (let i = 0; i < 5; i++) await listener.click("Throw a handful")
     await listener.wait(4)

@@ -85,6 +85,11 @@
       await this.click("Throw")
     },
 
+    async setTempo(tempo) {
+      const tempos = ["1×", "2×", "4×", "½×"]
+      for (const it of tempos.slice(0, tempos.indexOf(tempo))) await this.click(`Tempo ${it}`)
+    },
+
     async wait(seconds) {
       for (let frame = 0; frame < Math.round(seconds * settings.frameRate); frame++) {
         now += 1 / settings.frameRate
