@@ -3,7 +3,7 @@ import browser
 import random
 import ./speaker { Sound, Speaker }
 import ./throws { Ball }
-import ./tones { Note, octave_count, partials }
+import ./tones { Note, octave_count, partials, tread_count }
 
 // Every sound is played this long after its landing, which takes the frames' jitter out of the
 // rhythm.
@@ -12,10 +12,20 @@ const delay_seconds = 0.05
 const echo_seconds = 2.2
 const thud_seconds = 0.6
 
-// `input` is the node that every sound is connected to.
-data Studio { context: AudioContext, input: GainNode }
+// A device that's given too many sounds falls behind, so that they never end. Beyond this many, the
+// oldest is damped to make room.
+const most_ringing = 32
+const damping_seconds = 0.05
+
+// `input` is the node that every sound is connected to. `waves` has one for each note, since
+// they're large and slow to make.
+data Studio { context: AudioContext, input: GainNode, waves: List<PeriodicWave> }
+
+// A sound that hasn't ended. Its times are on the context's clock.
+data Ringing { oscillator: OscillatorNode, damper: GainNode, start: F64, end: F64 }
 
 var studio: Studio? = none
+var ringing: List<Ringing> = []
 
 pub data Synthesizer {}
 
@@ -49,7 +59,15 @@ fn build_studio() -> Studio {
   echo.connect(echo_level)
   echo_level.connect(limiter)
   limiter.connect(context.destination)
-  Studio { context, input }
+  Studio { context, input, waves: List.filled_by(tread_count, note => wave_of(context, note)) }
+}
+
+// The octaves are harmonics 1, 2, 4, 8 and so on of the lowest, so one oscillator makes them all.
+fn wave_of(context: AudioContext, note: Note) -> PeriodicWave {
+  var harmonics = List.filled(1 << octave_count, 0.0)
+  for octave, partial in partials(note) { harmonics[1 << octave] = partial.loudness }
+
+  PeriodicWave(context, imag: harmonics, disable_normalization: true)
 }
 
 // Noise that dies away sounds like the echo of a stone room.
@@ -67,25 +85,48 @@ fn stairwell_echo(context: AudioContext) -> AudioBuffer {
 }
 
 fn play_in_studio(sound: Sound) {
-  Studio { context, input } = @studio else return
+  Studio { context, input, waves } = @studio else return
 
   // Sounds would pile up while the clock is stopped, and all come out at once.
   if context.state != :running { return }
 
   start = context.current_time + max(delay_seconds - sound.seconds_late, 0.0)
-  (source, seconds) = match sound.voice {
-    :tone(note, ball) => (tone(context, note, ball, start), ring_seconds(ball))
-    :thud => (thud(context, start), thud_seconds)
+  oscillator = OscillatorNode(context)
+  (source, end) = match sound.voice {
+    :tone(note, ball) =>
+      (tone(oscillator, waves[note], note, ball, start), start + ring_seconds(ball))
+    :thud => (thud(oscillator, start), start + thud_seconds)
   }
 
   envelope = GainNode(context, gain: 0)
   envelope.gain.set_value_at_time(0, start)
   envelope.gain.linear_ramp_to_value_at_time(sound.volume, start + 0.006)
-  envelope.gain.exponential_ramp_to_value_at_time(0.0005, start + seconds)
+  envelope.gain.exponential_ramp_to_value_at_time(0.0005, end)
+  damper = GainNode(context)
   panner = StereoPannerNode(context, pan: sound.pan)
   source.connect(envelope)
-  envelope.connect(panner)
+  envelope.connect(damper)
+  damper.connect(panner)
   panner.connect(input)
+  oscillator.start(start)
+  oscillator.stop(end)
+
+  make_room(context.current_time)
+  @ringing.push(Ringing { oscillator, damper, start, end })
+}
+
+fn make_room(now: F64) {
+  @ringing.retain(it => it.end > now)
+  if @ringing.size < most_ringing { return }
+
+  oldest = @ringing.remove(0)
+  if oldest.start >= now { return oldest.oscillator.stop(now) }
+
+  // Stopping it at once would click.
+  silent_at = min(now + damping_seconds, oldest.end)
+  oldest.damper.gain.set_value_at_time(1, now)
+  oldest.damper.gain.linear_ramp_to_value_at_time(0, silent_at)
+  oldest.oscillator.stop(silent_at)
 }
 
 table ring_seconds(ball: Ball) -> F64 {
@@ -101,29 +142,26 @@ table mellow_hertz(ball: Ball) -> F64 {
   :glass  => 6000.0
 }
 
-fn tone(context: AudioContext, note: Note, ball: Ball, start: F64) -> AudioNode {
-  // The octaves are harmonics 1, 2, 4, 8 and so on of the lowest, so one oscillator makes them all.
-  octaves = partials(note)
-  var harmonics = List.filled(1 << octave_count, 0.0)
-  for octave, partial in octaves { harmonics[1 << octave] = partial.loudness }
-
-  wave = PeriodicWave(context, imag: harmonics, disable_normalization: true)
-  oscillator = OscillatorNode(context, frequency: octaves[0].hertz, periodic_wave: wave)
-  filter = BiquadFilterNode(context, type: :lowpass)
+fn tone(
+  oscillator: OscillatorNode,
+  wave: PeriodicWave,
+  note: Note,
+  ball: Ball,
+  start: F64,
+) -> AudioNode {
+  oscillator.set_periodic_wave(wave)
+  oscillator.frequency.value = partials(note)[0].hertz
+  filter = BiquadFilterNode(oscillator.context, type: :lowpass)
   filter.frequency.set_value_at_time(9000, start)
   filter.frequency.exponential_ramp_to_value_at_time(mellow_hertz(ball), start + 0.25)
   oscillator.connect(filter)
-  oscillator.start(start)
-  oscillator.stop(start + ring_seconds(ball))
   filter
 }
 
 // A stumble is the only sound on the page that falls.
-fn thud(context: AudioContext, start: F64) -> AudioNode {
-  oscillator = OscillatorNode(context, type: :triangle)
+fn thud(oscillator: OscillatorNode, start: F64) -> AudioNode {
+  oscillator.type = :triangle
   oscillator.frequency.set_value_at_time(260, start)
   oscillator.frequency.exponential_ramp_to_value_at_time(40, start + thud_seconds)
-  oscillator.start(start)
-  oscillator.stop(start + thud_seconds)
   oscillator
 }

@@ -135,8 +135,9 @@ test("handfuls at the highest tempo don't clip", async () => {
   assertWithin(0.1, sound.peak, 0.99)
 })
 
-function recordReplay(button) {
-  return record({ button, seconds: 5 }, async (listener, { button }) => {
+function recordReplay(button, tempo = "1×") {
+  return record({ button, tempo, seconds: 5 }, async (listener, { button, tempo }) => {
+    await listener.setTempo(tempo)
     await listener.haveMadeEveryThrow()
     await listener.click(button)
     await listener.wait(5)
@@ -147,4 +148,12 @@ test("all 21 gaits together don't clip, and are about as loud as one", async () 
   const [one, all] = [await recordReplay("Play Canter"), await recordReplay("Play all")]
   assertWithin(0.1, all.peak, 0.99)
   assertWithin(0.7, all.level / one.level, 1.4)
+})
+
+test("the oldest tones make room for new ones, so a full replay at speed has no gaps", async () => {
+  const sound = await recordReplay("Play all", "4×")
+  assertWithin(0.1, sound.peak, 0.99)
+  for (let tenth = 10; tenth < 50; tenth++) {
+    assertWithin(0.1, sound.between(tenth / 10, (tenth + 1) / 10).level, 0.4)
+  }
 })
