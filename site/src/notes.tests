@@ -54,3 +54,8 @@ test "a throw that's listed twice is marked once, and one that's only kept is ma
   expect Notes.from_text(json.encode(Notes { tried: [trip, trip] })) == Notes { tried: [trip] }
   expect Notes.from_text(json.encode(Notes { kept: [walk] })) == notes_of([walk])
 }
+
+test "a gait isn't lost when its kept throw is garbled into another that was tried" {
+  damaged = Notes { kept: [trip], tried: [trip, canter] }
+  expect Notes.from_text(json.encode(damaged)) == notes_of([trip, canter])
+}
