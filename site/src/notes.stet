@@ -25,7 +25,16 @@ spec fn begins_with(throws: [Throw], start: [Throw]) -> Bool {
 
 // The page's own notes are always like this, but damaged text may decode to notes that aren't.
 pub spec fn Notes.is_consistent(self) -> Bool {
-  are_distinct(@tried) and every throw in @kept { @tried.has(throw) }
+  are_distinct(@tried) and @keeps_every_gait() and every throw in @kept { @tried.has(throw) }
+}
+
+// Every gait that's marked on a map is in the collection.
+spec fn Notes.keeps_every_gait(self) -> Bool {
+  every throw in @tried {
+    if Trial(throw) returns trial and trial.gait() is some(gait) {
+      any it in @kept { produces(it, gait) }
+    }
+  }
 }
 
 spec fn are_distinct(throws: [Throw]) -> Bool {
@@ -50,6 +59,7 @@ pub fn Notes.record(edit self, throw: Throw) -> Bool {
   if not @tried.has(throw) { @tried.push(throw) }
 
   var found = Collection(@kept)
+  prove every find in found.finds { produces(find.throw, find.gait) }
   is_new = found.add(throw)
   if is_new { @kept.push(throw) }
 
