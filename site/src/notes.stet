@@ -93,6 +93,12 @@ pub proof fn notes_read_back(notes: Notes) {
 fn is_intact(notes: Notes, text: Str) -> Bool {
   claim result == (notes.is_consistent() and json.encode(notes) == text)
 
+  collection = Collection(notes.kept)
+  prove every find in collection.finds { produces(find.throw, find.gait) }
+  for throw in notes.tried {
+    if Trial(throw).gait() is some(gait) and not collection.has(gait) { return false }
+  }
+
   // A list whose name is damaged decodes as an empty one, so only the text shows the loss.
   json.encode(notes) == text
     and without_repeats(notes.tried) == notes.tried
