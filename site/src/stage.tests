@@ -140,3 +140,19 @@ test "each control that can start a sound wakes the speaker" {
   tab.click(each("Throw a handful", "Play Walk", "Play all", "Pause", "Mute"))
   expect Speaker.wake.calls.size == 1
 }
+
+// Only this throw settles into Vault.
+test "a gait on its way isn't lost to the handfuls that follow it" {
+  tab = open_page()
+  make_throw(tab, Throw { ball: :rubber, push: 39, lift: 27 })
+  for push in 2..=23 by 3 {
+    wait(500ms)
+    tab.type("Push", "{push}")
+    tab.click("Throw a handful")
+  }
+
+  wait(200ms)
+  expect tab.count(css(".ball")) == 41
+  wait(20s)
+  expect tab.has_text(css(".finds"), "Vault")
+}
