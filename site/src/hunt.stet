@@ -12,6 +12,12 @@ pub type Hunt {
   pub readonly others: List<Flight> = [],
   companions: List<Throw> = [],
 }
+  // A throw only stops waiting for its verdict as time passes.
+  claim every method except [advance] {
+    every throw: Throw {
+      if (old self).awaits(throw) { @awaits(throw) }
+    }
+  }
 
 // What happened during one frame. `decided` has the throws that have just had their verdicts.
 pub data News {
@@ -21,6 +27,15 @@ pub data News {
 }
 
 spec fn waiting(flights: [Flight]) -> [Flight] { flights.filter(it => it.verdict() is none) }
+
+spec fn awaits(flight: Flight, throw: Throw) -> Bool {
+  flight.throw == throw and flight.verdict() is none
+}
+
+spec fn Hunt.awaits(self, throw: Throw) -> Bool {
+  (@followed is some(flight) and awaits(flight, throw))
+    or any other in @others { awaits(other, throw) }
+}
 
 pub fn Hunt.new() -> Hunt { Hunt {} }
 
@@ -36,6 +51,11 @@ pub fn Hunt.stop_following(edit self) {
 }
 
 pub fn Hunt.advance(edit self, seconds: F64) -> News {
+  // However many balls there are, no throw goes without its verdict.
+  claim every throw: Throw {
+    if (old self).awaits(throw) { @awaits(throw) or result.decided.has(throw) }
+  }
+
   var news = News {}
   if edit @followed is some(flight) {
     news.followed_touches = advance_one(edit flight, seconds, edit news.decided)

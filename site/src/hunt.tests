@@ -38,15 +38,15 @@ test "balls that have their verdicts make room before one that's still waiting" 
 type Step = throw(Throw) | handful(Throw) | replay | frame(tenths: u8)
 
 // The model is a list of the throws that are owed a verdict.
-test "short of a crowd, every ball gets exactly one verdict" (steps: List<Step>) {
+test "every ball gets exactly one verdict" (steps: List<Step>) {
   var hunt = Hunt(), owed = List<Throw>()
   for step in steps + [Step.frame(255), :frame(255), :frame(255), :frame(255)] {
     match step {
-      :throw(throw) => if owed.size + 1 <= 40 {
+      :throw(throw) => {
         hunt.launch(throw, 0)
         owed.push(throw)
       }
-      :handful(throw) => if owed.size + 9 <= 40 {
+      :handful(throw) => {
         hunt.launch(throw, 0, companions: throw.neighbors())
         owed.extend(throw.neighbors() + [throw])
       }
