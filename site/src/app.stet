@@ -57,7 +57,7 @@ view Balls() {
   camera = stage.stair.camera
 
   if stage.demo is some(flight) { <BallPicture flight={flight} camera={camera}/> }
-  for i, flight in stage.hunt.others key i {
+  for i, flight in stage.hunt.others_in_view() key i {
     <BallPicture flight={flight} camera={camera} is_faint={true}/>
   }
   for i, member in stage.chorus.members key i {

@@ -3,8 +3,8 @@
 import ./flights { Flight, Touch }
 import ./throws { Throw }
 
-// Beyond this many, the oldest ball is taken off the stair to keep the picture smooth.
-const most_others = 40
+// To keep the picture smooth, balls that are older than this many carry on unseen and unheard.
+const most_in_view = 40
 
 // `companions` has the throws that were made in the same handful as the ball that's followed.
 pub type Hunt {
@@ -40,6 +40,8 @@ spec fn Hunt.awaits(self, throw: Throw) -> Bool {
 pub fn Hunt.new() -> Hunt { Hunt {} }
 
 pub fn Hunt.launch(edit self, throw: Throw, tread: Int, companions: [Throw] = []) {
+  claim @awaits(throw) and every companion in companions { @awaits(companion) }
+
   @stop_following()
   @followed = Flight(throw, tread)
   @companions = companions
@@ -49,6 +51,8 @@ pub fn Hunt.launch(edit self, throw: Throw, tread: Int, companions: [Throw] = []
 pub fn Hunt.stop_following(edit self) {
   if @followed.take() is some(flight) { @others.push(flight) }
 }
+
+pub fn Hunt.others_in_view(self) -> [Flight] { @others[max(@others.size - most_in_view, 0)..] }
 
 pub fn Hunt.advance(edit self, seconds: F64) -> News {
   // However many balls there are, no throw goes without its verdict.
@@ -61,9 +65,10 @@ pub fn Hunt.advance(edit self, seconds: F64) -> News {
     news.followed_touches = advance_one(edit flight, seconds, edit news.decided)
   }
 
-  for edit flight in @others {
+  unseen = @others.size - @others_in_view().size
+  for at, edit flight in @others {
     touches = advance_one(edit flight, seconds, edit news.decided)
-    news.other_touches.extend(touches)
+    if at >= unseen { news.other_touches.extend(touches) }
     if flight.verdict() is not none { flight.leave() }
   }
 
@@ -82,17 +87,16 @@ fn Hunt.follow_a_survivor(edit self) {
 }
 
 fn Hunt.thin_out(edit self) {
-  // A ball only goes without its verdict if 40 later ones are still waiting for theirs.
-  spec before = waiting(old @others)
-  claim identical(waiting(@others), before[max(before.size - 40, 0)..])
-  claim @others.size <= 40 and identical(self, Hunt { ..old self, others: @others })
+  // Only balls that have their verdicts go, and none of those keeps another out of view.
+  claim identical(waiting(@others), waiting(old @others))
+  claim @others.size <= 40 or every flight in @others { flight.verdict() is none }
+  claim identical(self, Hunt { ..old self, others: @others })
 
   proof no_waiting_ball_is_gone(@others)
   @others.retain(flight => not flight.is_gone())
-  if @others.size <= most_others { return }
+  if @others.size <= most_in_view { return }
 
   @others.retain(flight => flight.verdict() is none)
-  @others.remove_range(0, max(@others.size - most_others, 0))
   proof filter_all(@others, it => it.verdict() is none)
 }
 

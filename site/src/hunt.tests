@@ -14,11 +14,13 @@ test "balls in the air together each get one verdict, and only the latest stays"
   expect hunt.followed?.throw == walk and hunt.others.is_empty()
 }
 
-test "a crowd of balls is thinned from the oldest" {
+test "the oldest of a crowd carries on to its verdict, unseen and unheard" {
   var hunt = Hunt()
   hunt.launch(canter, 0)
   for _ in 0..41 { hunt.launch(walk, 0) }
-  expect hunt.verdicts_within(30) == List.filled(41, walk)
+  expect hunt.advance(0.6).other_touches.size == 40
+  expect hunt.others_in_view().map(flight => flight.throw) == List.filled(40, walk)
+  expect hunt.verdicts_within(30) == List.filled(41, walk) + [canter]
 }
 
 test "a handful at the map's corner has only the throws that exist" {

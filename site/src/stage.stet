@@ -97,7 +97,7 @@ fn advance(seconds: F64) {
   ring(touches, share_of_volume(@chorus.members.size))
 
   news = @hunt.advance(seconds)
-  ring(news.other_touches, 0.3 * share_of_volume(@hunt.others.size))
+  ring(news.other_touches, 0.3 * share_of_volume(@hunt.others_in_view().size))
   ring(news.followed_touches, 1.0)
   for throw in news.decided { notebook.record(throw) }
 }
