@@ -89,3 +89,35 @@ test "the ball that opens the page collects nothing" {
   wait(15s)
   expect tab.count(css(".ball")) == 1 and tab.stored(:local, "notebook") is none
 }
+
+// A browser that's killed comes back with the text that it had up to a minute before.
+test "a gait outlasts a crash of the browser" {
+  tab = open_page_with([canter])
+  make_throw(tab, walk)
+  wait(6s)
+  tab.store(:local, "notebook", notebook_text([canter], [canter]), is_heard: false)
+  tab.reload()
+  expect throws_on_cards(tab) == [walk.label(), canter.label()]
+}
+
+test "a gait outlasts another tab's save in the same instant" {
+  tab = open_page()
+  make_throw(tab, walk)
+  wait(6s)
+  tab.store(:local, "notebook", notebook_text([canter], [canter]))
+  expect throws_on_cards(tab) == [walk.label(), canter.label()]
+}
+
+test "a gait that was found while storage was full outlasts another tab's save" {
+  (tab, other) = (open_page(), open_page())
+  tab.set_storage_full(true)
+  make_throw(tab, walk)
+  wait(6s)
+  tab.set_storage_full(false)
+  make_throw(other, canter)
+  wait(13s)
+  make_throw(tab, trip)
+  wait(3s)
+  tab.reload()
+  expect throws_on_cards(tab) == [walk.label(), canter.label()]
+}
