@@ -1,6 +1,6 @@
 import test_tabs { BrowserTab, css, wait }
 import ./driving { FakeSpeaker, make_throw, notebook_text, open_page, open_page_with }
-import ./samples { canter, trip, walk }
+import ./samples { canter, other_canter, trip, walk }
 import ./speaker { Speaker }
 import ./throws { all_throws }
 
@@ -8,11 +8,15 @@ with test_tabs, Speaker = FakeSpeaker {}
 
 fn throws_on_cards(tab: BrowserTab) -> List<Text> { tab.texts(css(".finds .link")) }
 
+fn hurry(tab: BrowserTab) {
+  tab.click("Tempo 1×")
+  tab.click("Tempo 2×")
+}
+
 test "all 21 gaits can be found one after another, and each has its throw after a reload" {
   throws = Collection(all_throws()).finds.map(find => find.throw)
   tab = open_page()
-  tab.click("Tempo 1×")
-  tab.click("Tempo 2×")
+  hurry(tab)
   for throw in throws { make_throw(tab, throw) }
   wait(15s)
   tab.reload()
@@ -120,4 +124,44 @@ test "a gait that was found while storage was full outlasts another tab's save" 
   wait(3s)
   tab.reload()
   expect throws_on_cards(tab) == [walk.label(), canter.label()]
+}
+
+type Mishap = crash | other_tab | full_storage
+
+// `other_canter` finds Canter too, and mustn't take the place of the throw that found it first.
+test "whichever saves are undone, every throw keeps its mark and every gait its first throw" {
+  set_time_limit(120s)
+  (mishap, first_undone) = (each(Mishap.crash, Mishap.other_tab, Mishap.full_storage), each(0..3))
+  last_undone = each(first_undone..3)
+  tab = open_page()
+  hurry(tab)
+
+  var stale: Text? = none
+  for at, throw in [walk, canter, trip, other_canter] {
+    if at == first_undone {
+      stale = tab.stored(:local, "notebook")
+      tab.set_storage_full(mishap == :full_storage)
+    }
+
+    make_throw(tab, throw)
+    wait(4s)
+    if at == last_undone {
+      tab.set_storage_full(false)
+      tab.store(:local, "notebook", stale, is_heard: mishap != :crash)
+      if mishap == :crash {
+        tab.reload()
+        hurry(tab)
+      }
+    }
+  }
+
+  expect not tab.texts(css(".toast")).any(text => text.contains("Canter"))
+  tab.reload()
+  expect throws_on_cards(tab) == [walk.label(), canter.label()]
+  expect tab.count(css(".map .settled")) == 3 and tab.count(css(".map .stumbled")) == 1
+
+  tab.click("Start over…")
+  tab.click("Erase")
+  tab.reload()
+  expect tab.count(css(".finds li, .map .settled, .map .stumbled")) == 0
 }
