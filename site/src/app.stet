@@ -19,11 +19,12 @@ import ./throw_view { ThrowPanel }
 with Speaker = Synthesizer {}
 
 // A collection is never erased without asking.
-claim before notebook.erase() { dialog.confirm returned true }
+claim before notebook.erase() { dialog.confirm(accept: "Erase") returned true }
 
-// The only other write to storage is the one that records a throw.
+// The only other write to the slot is the one that records a throw. `set_file` is how
+// storage.records writes the spares, and package.stet keeps that to the notebook.
 claim before Storage.set() { dialog.confirm returned true or Notes.record returned _ }
-claim never uses Storage.set except [notebook.save, notebook.erase]
+claim never uses Storage.set except [notebook.save, notebook.erase, Storage.set_file]
 
 view Page() {
   <main class="dark" on.keydown={keys.press(event)}>

@@ -66,6 +66,7 @@ test "gaits are still collected for this visit when storage is full" {
   make_throw(tab, walk)
   wait(13s)
   expect tab.texts(css(".finds li")) == [walk_card, canter_card]
+  expect tab.is_visible("Your changes couldn't be saved on this device.")
 }
 
 // Only one throw settles into Vault: Rubber, push 39, lift 27.

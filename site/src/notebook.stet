@@ -2,27 +2,48 @@
 import storage
 import widgets/toasts
 import ./collection { Collection }
-import ./guide { identify }
-import ./notes { Notes }
+import ./gait { Gait, spell }
+import ./guide { Species, identify }
+import ./notes { Notes, without_repeats }
 import ./throws { Throw }
 import ./trials { Trial }
 
 live saved = storage.slot("notebook", Notes(), from_text: Notes.from_text)
 
-pub live collection = Collection(@saved.value.kept)
-pub live tried = @saved.value.tried
+// A crash can undo the slot's latest saves, and so can another tab that saves in the same instant.
+// So each throw has a spare copy under its label, and each gait's throw has one under the gait's
+// key. Telling the listener that a save failed is left to the slot.
+live spares = storage.records<Throw>("spares", shows_notice: false)
+
+fn key_of(gait: Gait) -> Text { spell(gait.jumps) }
+
+live spare_finds = Species.all.filter_map(species => copy @spares.all.get(key_of(species.gait())))
+
+// The spares come first, since the slot may have lost a gait's throw and then kept a later one.
+pub live collection = Collection(@spare_finds + @saved.value.kept)
+pub live tried = without_repeats(@saved.value.tried + @spares.all.values())
 
 pub fn record(throw: Throw) {
-  is_new = save(throw)
-  if is_new and Trial(throw).gait() is some(gait) {
+  if save(throw) is some(gait) {
     toasts.show("New gait: {identify(gait).label}", kind: :success)
   }
 }
 
-fn save(throw: Throw) -> Bool {
+// Returns the throw's gait, if that's new.
+fn save(throw: Throw) -> Gait? {
   claim Notes.record(throw: throw) called
 
-  @saved.change(latest => latest.record(throw))
+  is_new_to_slot = @saved.change(latest => latest.record(throw))
+  @spares.set(throw.label(), throw)
+
+  gait = try Trial(throw).gait()
+  if not is_new_to_slot or @spares.all.has(key_of(gait)) { return none }
+
+  @spares.set(key_of(gait), throw)
+  gait
 }
 
-pub fn erase() { @saved.set(Notes()) }
+pub fn erase() {
+  @saved.set(Notes())
+  for key in @spares.all.keys() { @spares.remove(key) }
+}

@@ -134,7 +134,7 @@ fn rebuilt_from(throws: [Throw]) -> Notes {
   Notes { kept, tried: without_repeats(throws) }
 }
 
-fn without_repeats(throws: [Throw]) -> List<Throw> {
+pub fn without_repeats(throws: [Throw]) -> List<Throw> {
   claim are_distinct(result) and every throw: Throw { result.has(throw) == throws.has(throw) }
   claim if are_distinct(throws) { result == throws }
 
