@@ -112,3 +112,13 @@ test "starting over asks first, and leaves no ball to fill the collection again"
   wait(10s)
   expect tab.count(css(".finds li, .ball, .map .settled, .map .stumbled")) == 0
 }
+
+test "a new collection can be played while a gait that another tab erased is still playing" {
+  (first, second) = (open_page_with([canter]), open_page())
+  second.click("Play all")
+  first.click("Start over…")
+  first.click("Erase")
+  make_throw(first, walk)
+  wait(6s)
+  expect second.is_enabled("Play all")
+}
