@@ -1,6 +1,6 @@
 import test_tabs { css, wait }
 import ./collection { Collection }
-import ./driving { FakeSpeaker, make_throw, open_page, open_page_with, readout }
+import ./driving { FakeSpeaker, make_throw, notebook_text, open_page, open_page_with, readout }
 import ./samples { canter, other_canter, trip, walk }
 import ./speaker { Speaker }
 import ./throws { Throw, all_throws }
@@ -121,4 +121,13 @@ test "a new collection can be played while a gait that another tab erased is sti
   make_throw(first, walk)
   wait(6s)
   expect second.is_enabled("Play all")
+}
+
+test "Play all is offered exactly when a collected gait isn't playing" {
+  choices: List<List<Throw>> = [[], [walk], [canter], [walk, canter]]
+  (playing, collected) = (choices[each(0..4)], choices[each(0..4)])
+  tab = open_page_with(playing)
+  tab.press("r")
+  tab.store(:local, "notebook", notebook_text(collected, collected))
+  expect tab.is_enabled("Play all") == collected.any(throw => not playing.has(throw))
 }
