@@ -26,7 +26,7 @@ pub view CollectionPanel() {
       </h2>
       <button
         class="small"
-        disabled={stage.playing.size == notebook.collection.finds.size}
+        disabled={notebook.collection.finds.all(find => stage.playing.has(find.gait))}
         on.click={stage.replay(notebook.collection.finds)}
       >
         <Icon name={icons.play}/>"Play all"
