@@ -39,7 +39,11 @@ pub fn Collection.new(throws: [Throw]) -> Collection {
 
 pub fn Collection.has(self, gait: Gait) -> Bool { @finds.any(find => find.gait == gait) }
 
-pub fn Collection.get(self, gait: Gait) -> Find? { @finds.first_where(find => find.gait == gait) }
+pub fn Collection.get(self, gait: Gait) -> Find? {
+  claim if result is some(find) { find.gait == gait and @finds.has(find) } else { not @has(gait) }
+
+  @finds.first_where(find => find.gait == gait)
+}
 
 // Returns true if the throw settles into a gait that's new.
 pub fn Collection.add(edit self, throw: Throw) -> Bool {

@@ -112,7 +112,10 @@ pub fn Flight.verdict(self) -> Verdict? {
   claim if result is some(:settled(gait)) { has_earned(@jumps(), gait) }
   claim if result is some(:settled(_)) { @landings >= Trial(@throw).jumps.size }
   claim if result is some(verdict) { verdict == Trial(@throw).verdict }
+
+  // Nor is a verdict held back any longer than that.
   claim if @has_stumbled() { result is not none }
+  claim if @trial.verdict is :settled(_) and @landings >= @trial.jumps.size { result is not none }
 
   is_due = match @trial.verdict {
     :settled(_) => @landings >= @trial.jumps.size

@@ -79,6 +79,11 @@ pub proof fn no_find_is_lost(earlier: Notes, later: Notes) {
 pub fn Notes.from_text(text: Str) -> Notes? {
   claim if result is some(notes) { notes.is_consistent() }
 
+  // Unless the text is read exactly, no throw that's picked out of it is lost.
+  claim every throw in sound_throws(text) {
+    result is some(notes) and (json.encode(notes) == text or notes.tried.has(throw))
+  }
+
   if json.try_decode<Notes>(text) is some(notes) and is_intact(notes, text) { return notes }
 
   throws = sound_throws(text)
