@@ -41,6 +41,8 @@ pub proof fn starting_point_is_ignored(a: [Jump], b: [Jump]) {
   if first == second {
     // A rotation leads from a to the gait, and another from there to b.
     same_loop_both_ways(b, second)
+
+    // Together they make one rotation from a to b.
     same_loop_carries_over(a, first, b)
   }
 

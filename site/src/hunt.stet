@@ -97,7 +97,6 @@ fn Hunt.thin_out(edit self) {
   if @others.size <= most_in_view { return }
 
   @others.retain(flight => flight.verdict() is none)
-  proof filter_all(@others, it => it.verdict() is none)
 }
 
 proof fn no_waiting_ball_is_gone(flights: [Flight]) {
