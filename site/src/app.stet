@@ -4,6 +4,7 @@ import widgets/tooltips
 import ./collection_view { CollectionPanel }
 import ./guide { identify }
 import ./help_view { Help }
+import ./hunt { Hunt }
 import ./keys
 import ./notebook
 import ./notes { Notes }
@@ -21,9 +22,17 @@ with Speaker = Synthesizer {}
 // A collection is never erased without asking.
 claim before notebook.erase() { dialog.confirm(accept: "Erase") returned true }
 
-// The only other write to the slot is the one that records a throw. `set_file` is how
-// storage.records writes the spares, and package.stet keeps that to the notebook.
-claim before Storage.set() { dialog.confirm returned true or Notes.record returned _ }
+// Nor is anything recorded in it but a throw that the hunt has just decided.
+claim before notebook.record(throw) {
+  any Hunt.advance(_, _) returned news { news.decided.has(throw) }
+}
+
+// Those are the only writes to the slot. `set_file` has to be let off, since storage.records also
+// calls it from a task of its own. So for the spares, package.stet shuts every other way in.
+claim before Storage.set() {
+  dialog.confirm(accept: "Erase") returned true or Notes.record returned _
+}
+
 claim never uses Storage.set except [notebook.save, notebook.erase, Storage.set_file]
 
 view Page() {

@@ -1,8 +1,10 @@
 // Steps that the page tests share.
 import json
-import test_tabs { BrowserTab, css, open_tab }
+import test_tabs { BrowserTab, css, open_tab, wait }
+import ./gait { spell }
 import ./speaker { Sound, Speaker }
 import ./throws { Throw }
+import ./trials { Trial }
 
 // Few frames make long waits quick, and change nothing that happens.
 pub fn open_page() -> BrowserTab {
@@ -27,6 +29,29 @@ pub fn make_throw(tab: BrowserTab, throw: Throw) {
   tab.type("Push", "{throw.push}")
   tab.type("Lift", "{throw.lift}")
   tab.click("Throw")
+}
+
+// The page of someone who has really made these throws, so that each has its spare too.
+pub fn open_page_after(throws: List<Throw>) -> BrowserTab {
+  tab = open_page()
+  hurry(tab)
+  for throw in throws { make_throw(tab, throw) }
+  wait(4s)
+  tab.reload()
+  tab
+}
+
+pub fn hurry(tab: BrowserTab) {
+  tab.click("Tempo 1×")
+  tab.click("Tempo 2×")
+}
+
+// The saved notes, and then the spares that there are for these throws and their gaits.
+pub fn saved_collection(tab: BrowserTab, throws: List<Throw>) -> List<Text> {
+  gaits = throws.filter_map(throw => Trial(throw).gait())
+  keys = throws.map(throw => throw.label()) + gaits.map(gait => spell(gait.jumps))
+  spares = keys.filter_map(key => tab.stored_file("spares/{key}")?.text())
+  if tab.stored(:local, "notebook") is some(notes) { [notes] + spares } else { spares }
 }
 
 pub fn readout(tab: BrowserTab) -> List<Text> { tab.texts(css(".readout h2, .readout p")) }

@@ -1,5 +1,8 @@
 import test_tabs { BrowserTab, css, wait }
-import ./driving { FakeSpeaker, make_throw, notebook_text, open_page, open_page_with }
+import ./driving {
+  FakeSpeaker, hurry, make_throw, notebook_text, open_page, open_page_after, open_page_with,
+  saved_collection,
+}
 import ./samples { canter, other_canter, trip, walk }
 import ./speaker { Speaker }
 import ./throws { all_throws }
@@ -7,11 +10,6 @@ import ./throws { all_throws }
 with test_tabs, Speaker = FakeSpeaker {}
 
 fn throws_on_cards(tab: BrowserTab) -> List<Text> { tab.texts(css(".finds .link")) }
-
-fn hurry(tab: BrowserTab) {
-  tab.click("Tempo 1×")
-  tab.click("Tempo 2×")
-}
 
 test "all 21 gaits can be found one after another, and each has its throw after a reload" {
   throws = Collection(all_throws()).finds.map(find => find.throw)
@@ -164,4 +162,23 @@ test "whichever saves are undone, every throw keeps its mark and every gait its 
   tab.click("Erase")
   tab.reload()
   expect tab.count(css(".finds li, .map .settled, .map .stumbled")) == 0
+}
+
+test "only a verdict or a confirmed erase changes the saved notes or the spares" {
+  tab = open_page_after([canter, trip])
+  before = saved_collection(tab, [canter, trip])
+  expect before.size == 4
+  controls = [
+    "Play Canter", "Stop", "Play all", "Hint for Vault", "Tempo 1×", "Mute", "Pause", "Resume",
+    "Start over…", "Cancel",
+  ]
+  for control in controls {
+    tab.click(control)
+    wait(1s)
+    expect saved_collection(tab, [canter, trip]) == before
+  }
+
+  tab.click("Start over…")
+  tab.click("Erase")
+  expect saved_collection(tab, [canter, trip]) == [notebook_text([], [])]
 }
