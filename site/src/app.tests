@@ -29,6 +29,21 @@ test "on a phone, the stair and the whole map are in view together" {
   expect map.y + map.height <= 740.0 and not map.overlaps(tab.bounding_box(css(".stage")))
 }
 
+test "on a phone, the treads' names are large enough to read" {
+  tab = open_tab("/")
+  (width, height) = each((360, 740), (740, 360))
+  tab.resize(width, height)
+  expect tab.bounding_boxes(css(".tread text")).all(name => name.height >= 15.0)
+}
+
+test "the map's labels are clear of every place where a mark can be" {
+  tab = open_tab("/")
+  tab.resize(each(360, 1280), 740)
+  map = tab.bounding_box(css(".map"))
+  expect tab.texts(css(".axis")) == ["lift →", "push →"]
+  expect not tab.bounding_boxes(css(".axis")).any(label => label.overlaps(map))
+}
+
 test "clicking and typing at random breaks nothing" {
   set_time_limit(120s)
   tab = open_tab("/")

@@ -1,3 +1,9 @@
+.axes { display: grid; grid-template-columns: auto minmax(0, 1fr); gap: 0.15rem }
+
+.axis { color: var(--muted-foreground); font: italic 1rem / 1 var(--font-heading) }
+.lift { align-self: start; margin-top: 0.5rem; writing-mode: vertical-rl; rotate: 180deg }
+.push { grid-column: 2; justify-self: end; margin-right: 0.5rem }
+
 .map {
   width: 100%;
   border-radius: 0.7rem;
@@ -11,8 +17,6 @@
 }
 
 .grid { stroke: #221d40 }
-
-text { fill: #9a92c4; font: italic 15px var(--font-heading) }
 
 .hinted { fill: var(--gold); fill-opacity: 0.12; stroke: var(--gold); stroke-dasharray: 4 3 }
 .settled { fill: currentColor }

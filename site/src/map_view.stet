@@ -49,7 +49,16 @@ fn call_off() {
   if @drag.take() is some(drag) { aim.set(drag.aim_before) }
 }
 
+// The labels are outside the map, where no mark can cover them.
 pub view ThrowMap() {
+  <div class="axes">
+    <span class="axis lift">"lift →"</span>
+    <Plot/>
+    <span class="axis push">"push →"</span>
+  </div>
+}
+
+view Plot() {
   <svg
     class="map"
     viewBox="0 0 {width} {height}"
@@ -76,8 +85,6 @@ view Grid() {
       <path d="M{cell} {y_of(lift) - cell / 2.0}H{width - cell}"/>
     }
   </g>
-  <text x="16" y="28">"↑ lift"</text>
-  <text x={width - 16.0} y={height - 18.0} text-anchor="end">"push →"</text>
 }
 
 view Hinted(patch: Patch) {

@@ -23,6 +23,11 @@ text {
   text-rendering: geometricPrecision;
 }
 
+/* A phone shows the picture at about a third of its size. */
+@media (max-width: 56rem), (max-height: 32rem) {
+  text { fill: rgb(16 12 36); font-size: 44px }
+}
+
 polyline {
   fill: none;
   stroke: currentColor;
