@@ -1,5 +1,8 @@
 // Throws whose verdicts were worked out by a separate program, for the other tests to use.
+import ./collection { Collection }
+import ./pieces { Bar, Loudness, Name, Piece }
 import ./throws { Throw }
+import ./tones { Note }
 
 // Settles into 2 after 10 hops and 6.919 seconds.
 pub const walk = Throw { ball: :rubber, push: 10, lift: 26 }
@@ -13,3 +16,30 @@ pub const other_canter = Throw { ball: :rubber, push: 14, lift: 20 }
 
 // Jumps 2, 2 and 2, and trips on a riser after 2.267 seconds.
 pub const trip = Throw { ball: :rubber, push: 18, lift: 20 }
+
+// These two are in their gaits from the first hop.
+pub const wood_walk = Throw { ball: :wood, push: 12, lift: 29 }
+pub const wood_canter = Throw { ball: :wood, push: 21, lift: 26 }
+
+pub data Sketch { throw: Throw, note: Note = 0, loudness: Loudness = :loud, bars: List<Int> }
+
+pub fn compose(name: Name, last_bar: Bar, sketches: [Sketch]) -> Piece {
+  var piece = Piece(name, last_bar)
+  for at, sketch in sketches {
+    piece.add_part(Collection([sketch.throw]).finds[0])
+    piece.set_note(at, sketch.note)
+    piece.set_loudness(at, sketch.loudness)
+    for bar in 1..=last_bar {
+      if not sketch.bars.has(bar) { piece.toggle(at, bar) }
+    }
+  }
+
+  piece
+}
+
+pub fn first_climb() -> Piece {
+  compose("First climb", 2, [
+    Sketch { throw: canter, bars: [1] },
+    Sketch { throw: wood_walk, note: 7, loudness: :soft, bars: [2] },
+  ])
+}

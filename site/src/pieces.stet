@@ -1,0 +1,88 @@
+// A piece of music, and the ways to edit it. A piece holds all that it takes to play it, so it
+// doesn't depend on the collection that it was made from.
+import json { Json }
+import ./collection { Find }
+import ./gait { Gait }
+import ./throws { Throw }
+import ./tones { Note }
+import ./trials { Trial }
+
+pub const longest_name = 40
+pub const most_bars = 32
+pub const most_parts = 8
+
+pub type Name = Text where 1 <= it.char_count() <= longest_name
+
+// Bars are numbered from 1, so a piece's last bar is also its length.
+pub type Bar = Int where 1 <= it <= most_bars
+
+pub table Loudness | label: Str | volume: F64 {
+  soft             | "Soft"     | 0.3
+  medium           | "Medium"   | 0.55
+  loud             | "Loud"     | 1.0
+}
+
+// Only the throw is kept, and the gait is worked out from it, so the two can't disagree.
+pub type Part {
+  pub readonly throw: Throw,
+  pub readonly note: Note,
+  pub readonly loudness: Loudness,
+  pub readonly bars: Set<Bar>,
+}
+  claim Trial(@throw).gait() is not none
+
+pub Part is Json
+
+pub fn Part.gait(self) -> Gait {
+  claim Trial(@throw).gait() == result
+
+  Trial(@throw).gait() else panic("a part's throw settles")
+}
+
+pub type Piece {
+  pub readonly name: Name,
+  pub readonly last_bar: Bar,
+  pub readonly parts: List<Part>,
+}
+  claim @parts.size <= 8
+  claim @parts.all(part => part.bars.all(bar => bar <= @last_bar))
+
+pub Piece is Json
+
+pub fn Piece.new(name: Name, last_bar: Bar) -> Piece { Piece { name, last_bar, parts: [] } }
+
+pub fn Piece.rename(edit self, name: Name) { @name = name }
+
+// Bars that are added are silent.
+pub fn Piece.resize(edit self, last_bar: Bar) {
+  for edit part in @parts { part.bars.retain(bar => bar <= last_bar) }
+  @last_bar = last_bar
+}
+
+pub fn Piece.is_full(self) -> Bool { @parts.size == most_parts }
+
+// A new part plays throughout. Only a collection can make a Find, so its gait has been collected.
+pub fn Piece.add_part(edit self, find: Find) {
+  require not @is_full()
+
+  var bars = Set<Bar>()
+  for bar in 1..=@last_bar { bars.add(bar) }
+  @parts.push(Part { throw: find.throw, note: 0, loudness: :medium, bars })
+}
+
+pub fn Piece.remove_part(edit self, at: Size) { _ = @parts.remove(at) }
+
+pub fn Piece.set_gait(edit self, at: Size, find: Find) { @parts[at].throw = find.throw }
+
+pub fn Piece.set_note(edit self, at: Size, note: Note) { @parts[at].note = note }
+
+pub fn Piece.set_loudness(edit self, at: Size, loudness: Loudness) {
+  @parts[at].loudness = loudness
+}
+
+pub fn Piece.toggle(edit self, at: Size, bar: Bar) {
+  require bar <= @last_bar
+
+  edit bars = @parts[at].bars
+  if not bars.add(bar) { bars.retain(other => other != bar) }
+}
