@@ -10,7 +10,7 @@ import ./throws { Throw }
 import ./trials { Trial }
 
 // In treads a second.
-const pace = 3.5
+pub const pace = 3.5
 
 // How many treads above the root each ball climbs, in the order they're handed out. The first few
 // make a fifth, then a major chord, then a seventh and a ninth.
@@ -58,4 +58,4 @@ pub fn Chorus.advance(edit self, seconds: F64) -> List<Touch> {
 }
 
 // How many of a ball's own seconds pass in one of the chorus's.
-fn stretch(throw: Throw) -> F64 { pace / first_hop(throw).pace }
+pub fn stretch(throw: Throw) -> F64 { pace / first_hop(throw).pace }

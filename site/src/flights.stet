@@ -2,7 +2,7 @@
 // until the ball has made every hop that leads to it.
 import ./gait { Gait, Jump }
 import ./hops { Hop, first_hop, hop_after, jump_after }
-import ./repeats { has_earned }
+import ./repeats { has_earned, repeats_needed }
 import ./throws { Ball, Throw }
 import ./trials { Trial, Verdict }
 
@@ -51,6 +51,24 @@ pub type Flight {
 pub fn Flight.new(throw: Throw, tread: Int, delay: F64 = 0.0) -> Flight {
   arc = Arc { hop: first_hop(throw), tread, began: 0.0 }
   Flight { throw, trial: Trial(throw), arc, clock: -delay }
+}
+
+// The same, but without the hops that came before the eight rounds that declared the gait.
+pub fn Flight.in_gait(throw: Throw, tread: Int, delay: F64 = 0.0) -> Flight {
+  claim result.throw == throw and result.arc.tread == tread
+  claim Trial(throw).gait() is some(declared)
+    and result.landings + 8 * declared.jumps.size == Trial(throw).jumps.size
+
+  trial = Trial(throw)
+  gait = trial.gait() else panic("only a throw that settles has a gait to be in")
+  landings = trial.jumps.size - repeats_needed * gait.jumps.size
+  var hop = first_hop(throw)
+  for _ in 0..landings {
+    :lands(_, next) = hop.ending().outcome else panic("a ball that settles doesn't stumble first")
+    hop = next
+  }
+
+  Flight { throw, trial, arc: Arc { hop, tread, began: 0.0 }, landings, clock: -delay }
 }
 
 spec fn are_heard(touches: [Touch], before: Flight, after: Flight) -> Bool {
