@@ -11,6 +11,8 @@ import ./notes { Notes }
 import ./octaves_view { Octaves }
 import ./playback_view { PlaybackControls }
 import ./readout_view { Readout }
+import ./shelf
+import ./shelf_view { ShelfPanel }
 import ./speaker { Speaker }
 import ./stage
 import ./stair_view { BallPicture, StairPicture }
@@ -35,6 +37,9 @@ claim before Storage.set() {
 
 claim never uses Storage.set except [notebook.save, notebook.erase, Storage.set_file]
 
+// A piece is never deleted without asking.
+claim before shelf.delete(_) { dialog.confirm(accept: "Delete") returned true }
+
 view Page() {
   <main class="dark" on.keydown={keys.press(event)}>
     <section class="stage" aria-label="The stair">
@@ -56,6 +61,7 @@ view Page() {
     <div class="desk">
       <ThrowPanel/>
       <CollectionPanel/>
+      <ShelfPanel/>
     </div>
     <dialog.ConfirmDialog/>
     <toasts.ToastList/>

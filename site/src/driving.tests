@@ -2,6 +2,7 @@
 import json
 import test_tabs { BrowserTab, css, open_tab, wait }
 import ./gait { spell }
+import ./pieces { Piece }
 import ./speaker { Sound, Speaker }
 import ./throws { Throw }
 import ./trials { Trial }
@@ -53,6 +54,20 @@ pub fn saved_collection(tab: BrowserTab, throws: List<Throw>) -> List<Text> {
   spares = keys.filter_map(key => tab.stored_file("spares/{key}")?.text())
   if tab.stored(:local, "notebook") is some(notes) { [notes] + spares } else { spares }
 }
+
+pub fn begin_piece(tab: BrowserTab, name: Str, bars: Int) {
+  tab.click("New piece")
+  tab.type("Name", name)
+  tab.type("Bars", "{bars}")
+  tab.press("enter")
+}
+
+// As if another tab had saved it.
+pub fn put_on_shelf(tab: BrowserTab, piece: Piece) {
+  tab.store_file("pieces/{piece.name}", json.encode(piece).bytes)
+}
+
+pub fn listed(tab: BrowserTab) -> List<Text> { tab.texts(css(".pieces .title")) }
 
 pub fn readout(tab: BrowserTab) -> List<Text> { tab.texts(css(".readout h2, .readout p")) }
 

@@ -51,6 +51,10 @@ pub Piece is Json
 
 pub fn Piece.new(name: Name, last_bar: Bar) -> Piece { Piece { name, last_bar, parts: [] } }
 
+pub fn Piece.summary(self) -> Text {
+  "{@last_bar.with_noun("bar", "bars")}, {@parts.size.with_noun("part", "parts")}"
+}
+
 pub fn Piece.rename(edit self, name: Name) { @name = name }
 
 // Bars that are added are silent.
