@@ -62,6 +62,22 @@ pub fn begin_piece(tab: BrowserTab, name: Str, bars: Int) {
   tab.press("enter")
 }
 
+// The collection has to have Canter and Walk.
+pub fn compose_first_climb(tab: BrowserTab) {
+  begin_piece(tab, "First climb", 2)
+  for (part, gait, note, loudness, rest) in [
+    (1, "Canter", "C", "Loud", 2), (2, "Walk", "G", "Soft", 1),
+  ] {
+    tab.click("Add a part")
+    tab.type("Gait of part {part}", gait)
+    tab.type("Note of part {part}", note)
+    tab.type("Loudness of part {part}", loudness)
+    tab.click("Part {part}, bar {rest}")
+  }
+}
+
+pub fn throws_shown(tab: BrowserTab) -> List<Text> { tab.texts(css(".parts .throw")) }
+
 // As if another tab had saved it.
 pub fn put_on_shelf(tab: BrowserTab, piece: Piece) {
   tab.store_file("pieces/{piece.name}", json.encode(piece).bytes)

@@ -1,5 +1,7 @@
 // The controls for editing one piece. Each edit is saved as it's made.
 import widgets/dialog
+import ./grid_view { PieceGrid }
+import ./parts_view { PartsEditor }
 import ./pieces { Bar, Name, Piece, longest_name, most_bars }
 import ./shelf
 
@@ -17,6 +19,12 @@ pub view Editor(id: Str, piece: Piece) {
     <NameField name={piece.name} on.rename={shelf.change(id, it => it.rename(value))}/>
     <LengthField last_bar={piece.last_bar} on.resize={shelf.change(id, it => it.resize(value))}/>
   </div>
+  <PieceGrid
+    id="own-grid"
+    piece={piece}
+    on.toggle={shelf.change(id, it => it.toggle(value.0, value.1))}
+  />
+  <PartsEditor id={id} piece={piece}/>
   <footer>
     <button class="ghost small muted" on.click={ask_to_delete(id, piece.name)}>"Delete…"</button>
   </footer>

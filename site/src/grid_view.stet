@@ -1,0 +1,56 @@
+// A piece's grid, with a row for each part and a column for each bar.
+import extra/data_table/cells { Cell }
+import ./guide { identify }
+import ./pieces { Bar, Piece }
+import ./tones { note_name }
+
+// The Tab key stops at one cell, and the arrows move among them.
+pub view PieceGrid(id: HtmlName, piece: Piece, on.toggle: (Size, Bar)) {
+  var focused = Cell { line: 0, column: 0 }
+  live corner = Cell { line: max(piece.parts.size - 1, 0), column: piece.last_bar - 1 }
+  live cursor = Cell {
+    line: min(@focused.line, @corner.line),
+    column: min(@focused.column, @corner.column),
+  }
+
+  fn press(event: KeyEvent) {
+    move = cells.move_for(event.key, event.ctrl or event.meta, false) else return
+    event.prevent_default()
+    @focused = @cursor.after(move, @corner, piece.parts.size)
+    Window.focus("{id}-{@focused.line}-{@focused.column}")
+  }
+
+  <div id={id} class="score">
+    <table role="grid" aria-label="Parts and bars" on.keydown={press(event)}>
+      <thead>
+        <tr>
+          <th scope="col">"Bar"</th>
+          for bar in 1..=piece.last_bar { <th scope="col">"{bar}"</th> }
+        </tr>
+      </thead>
+      <tbody>
+        for at, part in piece.parts key at {
+          species = identify(part.gait())
+          <tr class={part.loudness.name} style.color="oklch(80% 0.15 {species.hue()})">
+            <th scope="row">"{at + 1} {species.label} " <small>{note_name(part.note)}</small></th>
+            for bar in 1..=piece.last_bar {
+              cell = Cell { line: at, column: bar - 1 }
+              <td>
+                <button
+                  id="{id}-{cell.line}-{cell.column}"
+                  class="plain cell"
+                  class.plays={part.bars.has(bar)}
+                  aria-label="Part {at + 1}, bar {bar}"
+                  aria-pressed={part.bars.has(bar)}
+                  tabindex={if cell == @cursor { 0 } else { -1 }}
+                  on.focus={@focused = cell}
+                  on.click={on.toggle((at, bar))}
+                ></button>
+              </td>
+            }
+          </tr>
+        }
+      </tbody>
+    </table>
+  </div>
+}

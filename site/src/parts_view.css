@@ -1,0 +1,18 @@
+.parts { display: grid; gap: 0.4rem; margin: 0; padding: 0; list-style: none; outline: none }
+
+li { margin: 0 }
+
+.settings {
+  display: grid;
+  grid-template-columns: auto minmax(0, 5fr) minmax(0, 3.2fr) minmax(0, 5fr) auto;
+  align-items: center;
+  gap: 0.1rem 0.3rem;
+}
+
+select { min-width: 0; padding-inline: 0.4rem 1.2rem; background-position: right 0.2rem center }
+
+.throw { grid-column: 2 / -1 }
+
+em { color: var(--gold) }
+
+.adding { display: flex; flex-wrap: wrap; align-items: center; gap: 0.5rem }

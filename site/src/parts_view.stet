@@ -1,0 +1,87 @@
+// The settings of a piece's parts.
+import icons { Icon }
+import ./collection { Find }
+import ./guide { Species, identify }
+import ./notebook
+import ./pieces { Loudness, Part, Piece, most_parts }
+import ./playback_view { IconButton }
+import ./shelf
+import ./tones { note_name, tread_count }
+
+// In the order of the collection's cards.
+live finds: List<Find> = Species.all.filter_map(species => notebook.collection.get(species.gait()))
+
+pub view PartsEditor(id: Str, piece: Piece) {
+  fn add() {
+    find = @finds[0]
+    shelf.change(id, it => it.add_part(find))
+    Window.focus("gait-{piece.parts.size}")
+  }
+
+  <ol class="parts" aria-label="Parts" tabindex="-1">
+    for at, part in piece.parts key at { <PartFields id={id} at={at} part={part}/> }
+  </ol>
+  <div class="adding">
+    <button class="small" disabled={@finds.is_empty() or piece.is_full()} on.click={add()}>
+      <Icon name={icons.plus}/>"Add a part"
+    </button>
+    if piece.is_full() {
+      <small class="muted">"A piece has up to {most_parts} parts."</small>
+    } else if @finds.is_empty() {
+      <small class="muted">"Collect a gait first."</small>
+    }
+  </div>
+}
+
+view PartFields(id: Str, at: Size, part: Part) {
+  live species = identify(part.gait())
+
+  fn choose(chosen: Species) {
+    if notebook.collection.get(chosen.gait()) is some(find) {
+      shelf.change(id, it => it.set_gait(at, find))
+    }
+  }
+
+  <li class="settings">
+    <span style.color="oklch(80% 0.15 {@species.hue()})">"{at + 1}"</span>
+    <select
+      id="gait-{at}"
+      aria-label="Gait of part {at + 1}"
+      value={@species}
+      on.change={choose(value)}
+    >
+      for choice in Species.all if choice == @species or notebook.collection.has(choice.gait()) {
+        <option value={choice.name}>{choice.label}</option>
+      }
+    </select>
+    <select
+      aria-label="Note of part {at + 1}"
+      value={part.note}
+      on.change={shelf.change(id, it => it.set_note(at, value))}
+    >
+      for note in 0..tread_count { <option value={note}>{note_name(note)}</option> }
+    </select>
+    <select
+      aria-label="Loudness of part {at + 1}"
+      value={part.loudness}
+      on.change={shelf.change(id, it => it.set_loudness(at, value))}
+    >
+      for loudness in Loudness.all { <option value={loudness.name}>{loudness.label}</option> }
+    </select>
+    <IconButton label="Remove part {at + 1}" on.click={shelf.change(id, it => it.remove_part(at))}>
+      <Icon name={icons.x}/>
+    </IconButton>
+    <PartThrow part={part}/>
+  </li>
+}
+
+// Showing the throw of a gait that's still missing would spoil the hunt.
+view PartThrow(part: Part) {
+  <small class="throw muted">
+    if notebook.collection.has(part.gait()) {
+      {part.throw.label()}
+    } else {
+      <em>"not found yet"</em>
+    }
+  </small>
+}
