@@ -81,5 +81,10 @@ view Balls() {
       <BallPicture flight={member.flight} camera={camera} replaying={identify(member.gait)}/>
     }
   }
+  if stage.performance is some(performance) {
+    for i, player in performance.players.filter(it => it.flight.has_started()) key i {
+      <BallPicture flight={player.flight} camera={camera} replaying={identify(player.gait)}/>
+    }
+  }
   if stage.hunt.followed is some(flight) { <BallPicture flight={flight} camera={camera}/> }
 }

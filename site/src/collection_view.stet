@@ -11,7 +11,8 @@ import ./stage
 action start_over() {
   skip if running
 
-  detail = "This erases your collection, and every mark on the maps."
+  detail = "This erases your collection, and every mark on the maps. "
+    + "A piece that’s playing stops, but your pieces are all kept, and can still be played."
   if await dialog.confirm("Start over?", detail: detail, accept: "Erase", is_destructive: true) {
     stage.clear()
     notebook.erase()
@@ -31,7 +32,11 @@ pub view CollectionPanel() {
       >
         <Icon name={icons.play}/>"Play all"
       </button>
-      <button class="small" disabled={stage.playing.is_empty()} on.click={stage.stop_replay()}>
+      <button
+        class="small"
+        disabled={stage.playing.is_empty() and stage.performance is none}
+        on.click={stage.stop_playing()}
+      >
         <Icon name={icons.square}/>"Stop"
       </button>
     </header>

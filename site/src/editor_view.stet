@@ -4,11 +4,13 @@ import ./grid_view { PieceGrid }
 import ./parts_view { PartsEditor }
 import ./pieces { Bar, Name, Piece, longest_name, most_bars }
 import ./shelf
+import ./stage
 
 action ask_to_delete(id: Text, name: Text) {
   skip if running
 
   if await dialog.confirm("Delete “{name}”?", accept: "Delete", is_destructive: true) {
+    stage.stop_piece(id)
     shelf.delete(id)
     Window.focus("pieces-title")
   }
@@ -22,6 +24,7 @@ pub view Editor(id: Str, piece: Piece) {
   <PieceGrid
     id="own-grid"
     piece={piece}
+    current={stage.bar_of(id)}
     on.toggle={shelf.change(id, it => it.toggle(value.0, value.1))}
   />
   <PartsEditor id={id} piece={piece}/>

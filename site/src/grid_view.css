@@ -9,6 +9,9 @@ th, td { height: auto; padding: 2px; border: 0; color: inherit; font-weight: 400
 
 thead th { color: var(--muted-foreground); font-size: 0.8rem }
 
+th[aria-current="true"] { border-radius: 0.4rem 0.4rem 0 0; background: var(--gold); color: var(--night) }
+.current { background: color-mix(in oklch, var(--gold) 30%, transparent) }
+
 th:first-child {
   position: sticky;
   left: 0;

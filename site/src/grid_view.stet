@@ -4,8 +4,11 @@ import ./guide { identify }
 import ./pieces { Bar, Piece }
 import ./tones { note_name }
 
+// In pixels, as grid_view.css has it.
+const column_width = 40
+
 // The Tab key stops at one cell, and the arrows move among them.
-pub view PieceGrid(id: HtmlName, piece: Piece, on.toggle: (Size, Bar)) {
+pub view PieceGrid(id: HtmlName, piece: Piece, current: Bar?, on.toggle: (Size, Bar)) {
   var focused = Cell { line: 0, column: 0 }
   live corner = Cell { line: max(piece.parts.size - 1, 0), column: piece.last_bar - 1 }
   live cursor = Cell {
@@ -20,12 +23,23 @@ pub view PieceGrid(id: HtmlName, piece: Piece, on.toggle: (Size, Bar)) {
     Window.focus("{id}-{@focused.line}-{@focused.column}")
   }
 
+  task follow_current_bar {
+    restart on current
+
+    // It doesn't move the cells from under someone who's editing them.
+    if current is some(bar) and Window.find("#{id}:hover, #{id} :focus", "id").is_empty() {
+      Window.scroll(id, max(bar - 3, 0) * column_width, 0)
+    }
+  }
+
   <div id={id} class="score">
     <table role="grid" aria-label="Parts and bars" on.keydown={press(event)}>
       <thead>
         <tr>
           <th scope="col">"Bar"</th>
-          for bar in 1..=piece.last_bar { <th scope="col">"{bar}"</th> }
+          for bar in 1..=piece.last_bar {
+            <th scope="col" aria-current={bar == current}>"{bar}"</th>
+          }
         </tr>
       </thead>
       <tbody>
@@ -35,7 +49,7 @@ pub view PieceGrid(id: HtmlName, piece: Piece, on.toggle: (Size, Bar)) {
             <th scope="row">"{at + 1} {species.label} " <small>{note_name(part.note)}</small></th>
             for bar in 1..=piece.last_bar {
               cell = Cell { line: at, column: bar - 1 }
-              <td>
+              <td class.current={bar == current}>
                 <button
                   id="{id}-{cell.line}-{cell.column}"
                   class="plain cell"

@@ -55,6 +55,14 @@ pub fn Piece.summary(self) -> Text {
   "{@last_bar.with_noun("bar", "bars")}, {@parts.size.with_noun("part", "parts")}"
 }
 
+// How many parts play in the fullest bar.
+pub fn Piece.most_at_once(self) -> Int {
+  var most = 0
+  for bar in 1..=@last_bar { most = max(most, @parts.count(part => part.bars.has(bar))) }
+
+  most
+}
+
 pub fn Piece.rename(edit self, name: Name) { @name = name }
 
 // Bars that are added are silent.

@@ -9,6 +9,9 @@
   padding: 0 1.5rem 1.25rem;
 }
 
+/* A piece's name may be one long word. */
+h2 { overflow-wrap: anywhere }
+
 p { grid-column: 1 / -1; margin: 0.15rem 0 0 }
 
 .pips { grid-area: 1 / 2; display: flex; gap: 0.4em; padding-top: 0.5em }

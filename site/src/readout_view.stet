@@ -36,7 +36,9 @@ live detail: Text = match @verdict {
   }
 }
 
-live caption: (Text, Text) = if not stage.playing.is_empty() {
+live caption: (Text, Text) = if stage.performance is some(it) and it.bar() is some(bar) {
+  ("Playing {it.piece.name}", "Bar {bar} of {it.piece.last_bar}")
+} else if not stage.playing.is_empty() {
   (
     "Replaying {stage.playing.size.with_noun("gait", "gaits")}",
     stage.playing.map(gait => identify(gait).label).join(", "),

@@ -1,6 +1,7 @@
 // The list of the listener's pieces.
 import icons { Icon }
 import ./editor_view { Editor }
+import ./piece_controls_view { PlayButton }
 import ./pieces { Piece }
 import ./shelf { Entry }
 
@@ -34,6 +35,7 @@ view Row(entry: Entry) {
 
   <li>
     <div class="heading">
+      <PlayButton id={entry.id} piece={entry.piece}/>
       <button
         class="plain title"
         aria-label="Edit {entry.piece.name}"

@@ -5,6 +5,8 @@ import ./collection { Find }
 import ./flights { Flight, Touch }
 import ./hunt { Hunt }
 import ./notebook
+import ./performances { Performance }
+import ./pieces { Bar, Piece }
 import ./speaker { Sound, Speaker }
 import ./stair { Stair }
 import ./throws { Throw }
@@ -28,12 +30,24 @@ pub var chorus = Chorus()
 
 pub live playing = @chorus.members.map(member => member.gait)
 
+pub var performance: Performance? = none
+
+// Names may repeat, so the piece that's playing is known by an id.
+var performed_id = ""
+
+live bar: Bar? = @performance?.bar()
+
+// This is none unless that piece is playing.
+pub fn bar_of(id: Str) -> Bar? {
+  if id == @performed_id { @bar } else { none }
+}
+
 // Until the first throw, a ball that counts for nothing shows what the stair is for.
 pub var demo: Flight? = Flight(opening_throw, Stair().throwing_tread())
 
 pub fn launch(throw: Throw, companions: [Throw] = []) {
   begin()
-  stop_replay()
+  stop_playing()
   @hunt.launch(throw, @stair.throwing_tread(), companions: companions)
 }
 
@@ -41,6 +55,7 @@ pub fn launch_handful(throw: Throw) { launch(throw, companions: throw.neighbors(
 
 pub fn replay(finds: [Find]) {
   begin()
+  @performance = none
   @hunt.stop_following()
   for find in finds { @chorus.join(find, @stair.throwing_tread()) }
 }
@@ -49,10 +64,26 @@ pub fn toggle_replay(find: Find) {
   if @chorus.has(find.gait) { @chorus.remove(find.gait) } else { replay([find]) }
 }
 
-pub fn stop_replay() { @chorus = Chorus() }
+pub fn perform(id: Str, piece: Piece) {
+  begin()
+  stop_playing()
+  @hunt.stop_following()
+  @performance = Performance(piece)
+  @performed_id = id
+}
+
+pub fn stop_piece(id: Str) {
+  if id == @performed_id { @performance = none }
+}
+
+// Ends a replay or a piece.
+pub fn stop_playing() {
+  @chorus = Chorus()
+  @performance = none
+}
 
 pub fn clear() {
-  stop_replay()
+  stop_playing()
   @hunt = Hunt()
 }
 
@@ -95,11 +126,22 @@ fn advance(seconds: F64) {
 
   touches = @chorus.advance(seconds)
   ring(touches, share_of_volume(@chorus.members.size))
+  advance_performance(seconds)
 
   news = @hunt.advance(seconds)
   ring(news.other_touches, 0.3 * share_of_volume(@hunt.others_in_view().size))
   ring(news.followed_touches, 1.0)
   for throw in news.decided { notebook.record(throw) }
+}
+
+fn advance_performance(seconds: F64) {
+  var current = @performance.take() else return
+  for landing in current.advance(seconds) {
+    share = share_of_volume(current.piece.most_at_once())
+    ring([current.touch_of(landing)], landing.loudness.volume * share)
+  }
+
+  if current.bar() is not none { @performance = current }
 }
 
 // However many balls there are, together they're about as loud as one.

@@ -1,0 +1,1 @@
+.play { flex: none; min-width: 4.75rem }
