@@ -43,3 +43,13 @@ pub fn first_climb() -> Piece {
     Sketch { throw: wood_walk, note: 7, loudness: :soft, bars: [2] },
   ])
 }
+
+pub fn largest_piece() -> Piece {
+  bars = List.filled_by(32, i => i + 1)
+  compose("🎵".repeat(40), 32, List.filled(8, Sketch {
+    throw: canter,
+    note: 11,
+    loudness: :medium,
+    bars,
+  }))
+}
