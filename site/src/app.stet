@@ -6,6 +6,7 @@ import ./guide { identify }
 import ./help_view { Help }
 import ./hunt { Hunt }
 import ./keys
+import ./link_view { OpenedLink }
 import ./notebook
 import ./notes { Notes }
 import ./octaves_view { Octaves }
@@ -59,6 +60,7 @@ view Page() {
       <Readout/>
     </section>
     <div class="desk">
+      <OpenedLink/>
       <ThrowPanel/>
       <CollectionPanel/>
       <ShelfPanel/>

@@ -1,6 +1,7 @@
 // The controls for editing one piece. Each edit is saved as it's made.
 import widgets/dialog
 import ./grid_view { PieceGrid }
+import ./link_view { CopyLinkButton }
 import ./parts_view { PartsEditor }
 import ./pieces { Bar, Name, Piece, longest_name, most_bars }
 import ./shelf
@@ -29,6 +30,7 @@ pub view Editor(id: Str, piece: Piece) {
   />
   <PartsEditor id={id} piece={piece}/>
   <footer>
+    <CopyLinkButton piece={piece}/>
     <button class="ghost small muted" on.click={ask_to_delete(id, piece.name)}>"Delete…"</button>
   </footer>
 }

@@ -1,5 +1,6 @@
-/* A long piece scrolls sideways, under the names of its parts. */
-.score { overflow-x: auto; scroll-padding-inline: 6.25rem 0.25rem }
+/* A long piece scrolls sideways, under the names of its parts. There's always room for the
+   scrollbar, so that nothing moves from under a click when the length changes. */
+.score { overflow-x: scroll; scrollbar-color: #6a62a0 transparent; scroll-padding-inline: 6.25rem 0.25rem }
 
 table { width: max-content; margin: 0; border-collapse: separate; border-spacing: 0 }
 
@@ -7,7 +8,7 @@ tr:hover { background: none }
 
 th, td { height: auto; padding: 2px; border: 0; color: inherit; font-weight: 400; text-align: center }
 
-thead th { color: var(--muted-foreground); font-size: 0.8rem }
+thead th { min-width: 40px; color: var(--muted-foreground); font-size: 0.8rem }
 
 th[aria-current="true"] { border-radius: 0.4rem 0.4rem 0 0; background: var(--gold); color: var(--night) }
 .current { background: color-mix(in oklch, var(--gold) 30%, transparent) }

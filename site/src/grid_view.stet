@@ -8,7 +8,13 @@ import ./tones { note_name }
 const column_width = 40
 
 // The Tab key stops at one cell, and the arrows move among them.
-pub view PieceGrid(id: HtmlName, piece: Piece, current: Bar?, on.toggle: (Size, Bar)) {
+pub view PieceGrid(
+  id: HtmlName,
+  piece: Piece,
+  current: Bar?,
+  is_editable: Bool = true,
+  on.toggle: (Size, Bar),
+) {
   var focused = Cell { line: 0, column: 0 }
   live corner = Cell { line: max(piece.parts.size - 1, 0), column: piece.last_bar - 1 }
   live cursor = Cell {
@@ -32,8 +38,8 @@ pub view PieceGrid(id: HtmlName, piece: Piece, current: Bar?, on.toggle: (Size, 
     }
   }
 
-  <div id={id} class="score">
-    <table role="grid" aria-label="Parts and bars" on.keydown={press(event)}>
+  <div id={id} class="score" tabindex={if is_editable { -1 } else { 0 }}>
+    <table role={if is_editable { "grid" }} aria-label="Parts and bars" on.keydown={press(event)}>
       <thead>
         <tr>
           <th scope="col">"Bar"</th>
@@ -49,17 +55,28 @@ pub view PieceGrid(id: HtmlName, piece: Piece, current: Bar?, on.toggle: (Size, 
             <th scope="row">"{at + 1} {species.label} " <small>{note_name(part.note)}</small></th>
             for bar in 1..=piece.last_bar {
               cell = Cell { line: at, column: bar - 1 }
+              plays = part.bars.has(bar)
               <td class.current={bar == current}>
-                <button
-                  id="{id}-{cell.line}-{cell.column}"
-                  class="plain cell"
-                  class.plays={part.bars.has(bar)}
-                  aria-label="Part {at + 1}, bar {bar}"
-                  aria-pressed={part.bars.has(bar)}
-                  tabindex={if cell == @cursor { 0 } else { -1 }}
-                  on.focus={@focused = cell}
-                  on.click={on.toggle((at, bar))}
-                ></button>
+                if is_editable {
+                  <button
+                    id="{id}-{cell.line}-{cell.column}"
+                    class="plain cell"
+                    class.plays={plays}
+                    aria-label="Part {at + 1}, bar {bar}"
+                    aria-pressed={plays}
+                    tabindex={if cell == @cursor { 0 } else { -1 }}
+                    on.focus={@focused = cell}
+                    on.click={on.toggle((at, bar))}
+                  ></button>
+                } else {
+                  verb = if plays { "plays" } else { "rests" }
+                  <span
+                    class="cell"
+                    class.plays={plays}
+                    role="img"
+                    aria-label="Part {at + 1} {verb} in bar {bar}"
+                  ></span>
+                }
               </td>
             }
           </tr>

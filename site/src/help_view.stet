@@ -30,6 +30,10 @@ pub view Help() {
         "Each tread sounds one note in eight octaves. "
         "As the highest fades away, a new one slips in underneath, so the scale never stops rising."
       </p>
+      <p>
+        "To compose, make a new piece, add parts from your gaits, and choose their bars in the grid. "
+        "The arrow keys move there, and Space turns a bar on or off."
+      </p>
       <shortcuts.Sheet commands={keys.commands}/>
       <footer><button type="button" on.click={@is_open = false}>"Close"</button></footer>
     </dialog.Dialog>

@@ -9,7 +9,9 @@ li { margin: 0 }
   gap: 0.1rem 0.3rem;
 }
 
-select { min-width: 0; padding-inline: 0.4rem 1.2rem; background-position: right 0.2rem center }
+select { min-width: 0; padding-inline: 0.4rem 1.5rem }
+
+.told { display: flex; flex-wrap: wrap; align-items: baseline; justify-content: space-between; column-gap: 0.5rem }
 
 .throw { grid-column: 2 / -1 }
 

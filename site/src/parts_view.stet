@@ -75,6 +75,17 @@ view PartFields(id: Str, at: Size, part: Part) {
   </li>
 }
 
+pub view PartsList(piece: Piece) {
+  <ol class="parts" aria-label="Parts">
+    for at, part in piece.parts key at {
+      <li class="told">
+        "{at + 1} {identify(part.gait()).label} on {note_name(part.note)}, {part.loudness.name} "
+        <PartThrow part={part}/>
+      </li>
+    }
+  </ol>
+}
+
 // Showing the throw of a gait that's still missing would spoil the hunt.
 view PartThrow(part: Part) {
   <small class="throw muted">

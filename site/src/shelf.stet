@@ -21,11 +21,13 @@ pub fn toggle_open(id: Str) {
   @open_id = if @open_id == id { none } else { id }
 }
 
-// Ids sort by age, and no two are alike, so this never replaces a piece.
-pub fn add(piece: Piece) {
+// Opens the piece, and returns its id. Ids sort by age, and no two are alike, so this never
+// replaces a piece.
+pub fn add(piece: Piece) -> ignorable Text {
   id = "{Clock.now().ms().zero_pad(15)}-{page.uuid()}"
   @saved.set(id, piece)
   @open_id = id
+  id
 }
 
 pub fn change(id: Str, make_change: fn(edit Piece)) { @saved.change(id, make_change) }

@@ -14,10 +14,9 @@ li {
   background: var(--night);
 }
 
-.heading, .title { display: flex; align-items: center; gap: 0.6rem }
+.heading { display: flex; align-items: center; gap: 0.6rem }
 
-.title { flex: 1; min-width: 0; min-height: 2rem; text-align: start }
+.title { flex: 1; display: grid; grid-template-columns: minmax(0, 1fr) auto; gap: 0 0.5rem; text-align: start }
+.title :global(svg) { grid-area: 1 / 2 / 3; align-self: center }
 
-.name { flex: 1; min-width: 0; font: 1.2rem var(--font-heading); overflow-wrap: anywhere }
-
-small { white-space: nowrap }
+.name { font: 1.2rem var(--font-heading); overflow-wrap: anywhere }

@@ -37,6 +37,7 @@ view Row(entry: Entry) {
     <div class="heading">
       <PlayButton id={entry.id} piece={entry.piece}/>
       <button
+        id={if @is_open { "open-piece" }}
         class="plain title"
         aria-label="Edit {entry.piece.name}"
         aria-expanded={@is_open}

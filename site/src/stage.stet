@@ -72,6 +72,11 @@ pub fn perform(id: Str, piece: Piece) {
   @performed_id = id
 }
 
+// A piece from a link gets a new id when it's kept, and may be playing then.
+pub fn carry_over(id: Str, new_id: Str) {
+  if id == @performed_id { @performed_id = new_id }
+}
+
 pub fn stop_piece(id: Str) {
   if id == @performed_id { @performance = none }
 }
