@@ -126,7 +126,7 @@ test "a ball that was thrown before a piece still gets its verdict" {
   expect readout(tab)[0] == "Playing First climb"
 }
 
-test "the parts of the fullest bar share the power of one" {
+test "the parts of the fullest bar are together no louder than one" {
   tab = open_page()
   quartet = List.filled(4, Sketch { throw: canter, bars: [1] })
   put_on_shelf(
@@ -135,7 +135,7 @@ test "the parts of the fullest bar share the power of one" {
   )
   tab.click("Play Air")
   wait(5s)
-  expect sounds_heard().map(it => it.volume) == List.filled(20, 0.5) + List.filled(5, 0.275)
+  expect sounds_heard().map(it => it.volume) == List.filled(20, 0.25) + List.filled(5, 0.1375)
 }
 
 test "starting over stops a piece and keeps it playable, as its question says" {

@@ -142,7 +142,8 @@ fn advance(seconds: F64) {
 fn advance_performance(seconds: F64) {
   var current = @performance.take() else return
   for landing in current.advance(seconds) {
-    share = share_of_volume(current.piece.most_at_once())
+    // Parts in unison add up exactly, so with a replayed ball's share, eight of them would clip.
+    share = 1.0 / F64(current.piece.most_at_once())
     ring([current.touch_of(landing)], landing.loudness.volume * share)
   }
 

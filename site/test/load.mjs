@@ -51,6 +51,13 @@ const crowds = {
     }
   },
 
+  "the largest piece": async (listener, { tempo, seconds }) => {
+    const tiptoe = { ball: "wood", push: 1, lift: 13 }
+    await listener.setTempo(tempo)
+    await listener.playPiece(Array(8).fill({ throw: tiptoe, note: 0, loudness: "loud" }))
+    await listener.wait(seconds)
+  },
+
   "a replay over a crowd that stumbles": async (listener, { tempo, seconds }) => {
     await listener.haveMadeEveryThrow()
     await listener.setTempo(tempo)

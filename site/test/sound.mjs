@@ -157,3 +157,37 @@ test("the oldest tones make room for new ones, so a full replay at speed has no 
     assertWithin(0.1, sound.between(tenth / 10, (tenth + 1) / 10).level, 0.4)
   }
 })
+
+function recordPiece(parts, tempo) {
+  return record({ parts, tempo, seconds: 3 }, async (listener, { parts, tempo }) => {
+    await listener.setTempo(tempo)
+    await listener.playPiece(parts)
+    await listener.wait(3)
+  })
+}
+
+const tiptoe = { ball: "wood", push: 1, lift: 13 }
+const canter = { ball: "rubber", push: 15, lift: 20 }
+const glassWalk = { ball: "glass", push: 4, lift: 1 }
+
+// Parts in unison are the worst case, since their waves add up exactly.
+test("eight loud parts don't clip, in unison or in a chord", async () => {
+  for (const thrown of [tiptoe, canter, glassWalk]) {
+    for (const [tempo, step] of [["½×", 0], ["4×", 0], ["4×", 1]]) {
+      const part = (_, i) => ({ throw: thrown, note: i * step, loudness: "loud" })
+      const sound = await recordPiece(Array.from({ length: 8 }, part), tempo)
+      assertWithin(0.1, sound.peak, 0.99)
+    }
+  }
+})
+
+test("soft, medium and loud are clearly apart, for one part or for eight", async () => {
+  for (const length of [1, 8]) {
+    const levels = []
+    for (const loudness of ["soft", "medium", "loud"]) {
+      const parts = Array.from({ length }, (_, note) => ({ throw: canter, note, loudness }))
+      levels.push((await recordPiece(parts, "1×")).level)
+    }
+    assert.ok(1.2 * levels[0] < levels[1] && 1.2 * levels[1] < levels[2], `${levels}`)
+  }
+})

@@ -109,6 +109,16 @@
       await settle()
     },
 
+    // Opens a link to a piece whose parts all play throughout, and plays it.
+    async playPiece(parts) {
+      const bars = Array.from({ length: 32 }, (_, i) => i + 1)
+      const piece = { name: "Air", last_bar: 32, parts: parts.map(part => ({ ...part, bars })) }
+      const base64 = btoa(JSON.stringify(piece))
+      location.hash = "piece=" + base64.replaceAll("=", "").replaceAll("+", "-").replaceAll("/", "_")
+      while (!document.querySelector(".opened")) await settle()
+      await this.click("Play Air")
+    },
+
     takePhoneCall() {
       context.state = "suspended"
     },
