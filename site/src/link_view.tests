@@ -108,7 +108,8 @@ fn altered(from: Str, to: Str) -> Text {
 }
 
 fn with_parts(count: Int) -> Text {
-  altered(`"parts":[`, `"parts":[` + "{json.encode(first_climb().parts[0])},".repeat(count - 2))
+  part = json.encode(first_climb().written().parts[0])
+  altered(`"parts":[`, `"parts":[` + "{part},".repeat(count - 2))
 }
 
 fn with_bars(count: Int) -> Text { altered(`"last_bar":2`, `"last_bar":` + "{count}") }

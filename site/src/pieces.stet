@@ -31,8 +31,6 @@ pub type Part {
 }
   claim Trial(@throw).gait() is not none
 
-pub Part is Json
-
 pub fn Part.gait(self) -> Gait {
   claim Trial(@throw).gait() == result
 
@@ -47,7 +45,48 @@ pub type Piece {
   claim @parts.size <= 8
   claim @parts.all(part => part.bars.all(bar => bar <= @last_bar))
 
-pub Piece is Json
+// A piece as it's saved or sent, which may turn out not to be playable.
+pub data Written is Json { name: Name, last_bar: Bar, parts: List<WrittenPart> }
+pub data WrittenPart is Json { throw: Throw, note: Note, loudness: Loudness, bars: Set<Bar> }
+
+pub Piece is StandIn {
+  fn stand_in(self) -> Written { @written() }
+
+  fn from_stand_in(take written: Written) -> Piece? { written.playable() }
+}
+
+pub fn Piece.written(self) -> Written {
+  Written { name: @name, last_bar: @last_bar, parts: @parts.map(part => part.written()) }
+}
+
+fn Part.written(self) -> WrittenPart {
+  WrittenPart { throw: @throw, note: @note, loudness: @loudness, bars: @bars }
+}
+
+// It's taken whole or refused whole.
+pub fn Written.playable(self) -> Piece? {
+  claim if result is some(piece) { identical(piece.written(), self) }
+  claim (result is none)
+    == (@parts.size > 8 or any part in @parts {
+      Trial(part.throw).gait() is none or part.bars.any(bar => bar > @last_bar)
+    })
+
+  if @parts.size > most_parts { return none }
+
+  var parts = List<Part>()
+  for part in @parts {
+    WrittenPart { throw, note, loudness, bars } = part
+    if Trial(throw).gait() is none or not bars.all(bar => bar <= @last_bar) { return none }
+
+    parts.push(Part { throw, note, loudness, bars })
+  }
+
+  Piece { name: @name, last_bar: @last_bar, parts }
+}
+
+pub proof fn stays_playable(piece: Piece) {
+  claim if piece.written().playable() returns again { identical(again, some(piece)) }
+}
 
 pub fn Piece.new(name: Name, last_bar: Bar) -> Piece { Piece { name, last_bar, parts: [] } }
 
@@ -67,6 +106,11 @@ pub fn Piece.rename(edit self, name: Name) { @name = name }
 
 // Bars that are added are silent.
 pub fn Piece.resize(edit self, last_bar: Bar) {
+  // No part loses a bar that's still in the piece.
+  claim @parts.size == (old @parts).size and every at in 0..@parts.size {
+    every bar in 1..=last_bar { @parts[at].bars.has(bar) == (old @parts)[at].bars.has(bar) }
+  }
+
   for edit part in @parts { part.bars.retain(bar => bar <= last_bar) }
   @last_bar = last_bar
 }
