@@ -27,7 +27,6 @@ pub proof fn links_read_back(piece: Piece) {
   claim if piece_in(fragment_of(piece)) returns sent { identical(sent, some(piece)) }
 
   proof unpacks(piece.written())
-  proof pieces.stays_playable(piece)
 }
 
 proof fn unpacks(written: Written) {
@@ -35,6 +34,7 @@ proof fn unpacks(written: Written) {
 
   proof maps_go_by_entries()
 
+  // Each layer comes off as it went on: the prefix, base64, UTF-8 and JSON.
   text = json.encode(written)
   coded = codec.base64_url(text)
   proof codec.base64_round_trip(text, codec.base64_url_safe)

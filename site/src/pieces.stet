@@ -84,6 +84,7 @@ pub fn Written.playable(self) -> Piece? {
   Piece { name: @name, last_bar: @last_bar, parts }
 }
 
+// A piece that has been saved is never refused, or changed, for what it holds.
 pub proof fn stays_playable(piece: Piece) {
   claim if piece.written().playable() returns again { identical(again, some(piece)) }
 }
