@@ -150,3 +150,12 @@ test "on a phone, a link opens with Play in view, even in a tab that was scrolle
   expect tab.bounding_box(css(".stage")).height <= play.y <= 740.0 - play.height
   expect not tab.overflows_horizontally(css("html"))
 }
+
+test "clicking and typing at random, with a link and a piece open, breaks nothing" {
+  set_time_limit(120s)
+  tab = open_page_with([canter])
+  put_on_shelf(tab, first_climb())
+  tab.visit(link_to(first_climb()))
+  tab.click("Edit First climb")
+  tab.run_random_steps(40)
+}

@@ -67,3 +67,15 @@ test "deleting asks first, and takes only that piece" {
   tab.reload()
   expect listed(tab) == ["Air 1 bar, 0 parts"]
 }
+
+test "a piece that another tab deletes closes here too, and can still be stopped" {
+  (first, second) = (open_page(), open_page())
+  put_on_shelf(first, first_climb())
+  for tab in [first, second] { tab.click("Edit First climb") }
+  second.click("Play First climb")
+  first.click("Delete…")
+  first.click("Delete")
+  expect listed(second).is_empty() and second.count(css(".ball")) == 1
+  second.click("Stop")
+  expect second.count(css(".ball")) == 0
+}
