@@ -19,7 +19,8 @@ pub type Hunt {
     }
   }
 
-// What happened during one frame. `decided` has the throws that have just had their verdicts.
+// What happened during one frame. `decided` has the throws that have just had their verdicts,
+// apart from tryouts.
 pub data News {
   followed_touches: List<Touch> = [],
   other_touches: List<Touch> = [],
@@ -28,8 +29,9 @@ pub data News {
 
 spec fn waiting(flights: [Flight]) -> [Flight] { flights.filter(it => it.verdict() is none) }
 
+// Whether this ball has yet to report that throw.
 spec fn awaits(flight: Flight, throw: Throw) -> Bool {
-  flight.throw == throw and flight.verdict() is none
+  flight.throw == throw and not flight.is_tryout and flight.verdict() is none
 }
 
 spec fn Hunt.awaits(self, throw: Throw) -> Bool {
@@ -46,6 +48,13 @@ pub fn Hunt.launch(edit self, throw: Throw, tread: Int, companions: [Throw] = []
   @followed = Flight(throw, tread)
   @companions = companions
   for companion in companions { @others.push(Flight(companion, tread)) }
+}
+
+// The ball is followed like any other, but its verdict isn't reported, so it's never recorded.
+pub fn Hunt.try_out(edit self, throw: Throw, tread: Int) {
+  @stop_following()
+  @followed = Flight(throw, tread, is_tryout: true)
+  @companions = []
 }
 
 pub fn Hunt.stop_following(edit self) {
@@ -106,15 +115,16 @@ proof fn no_waiting_ball_is_gone(flights: [Flight]) {
 }
 
 fn advance_one(edit flight: Flight, seconds: F64, edit decided: List<Throw>) -> List<Touch> {
-  // A throw is reported in the frame when it gets its verdict, and in no other.
+  // A throw is reported in the frame when it gets its verdict, and in no other. A tryout never is.
+  spec was_owed = not (old flight).is_tryout and (old flight).verdict() is none
   claim decided
-    == if (old flight).verdict() is none and flight.verdict() is not none {
+    == if was_owed and flight.verdict() is not none {
       old decided + [(old flight).throw]
     } else {
       old decided
     }
 
-  was_open = flight.verdict() is none
+  was_open = not flight.is_tryout and flight.verdict() is none
   touches = flight.advance(seconds)
   if was_open and flight.verdict() is not none { decided.push(flight.throw) }
 
