@@ -28,8 +28,11 @@ test "a copied link plays the same in a browser that has found nothing, and save
   expect link.starts_with("http") and link.ends_with(link_to(first_climb()))
 
   tab = open_as_visitor(link_to(first_climb()))
-  expect tab.texts(css(".opened h2, .opened li"))
-    == ["First climb", "1 Canter on C, loud not found yet", "2 Walk on G, soft not found yet"]
+  expect tab.texts(css(".opened h2, .opened li")) == [
+    "First climb",
+    "1 Canter on C, loud Try not found yet",
+    "2 Walk on G, soft Try not found yet",
+  ]
   expect tab.count(css(".opened .plays")) == 2
     and tab.is_visible(role(:img, "Part 2 plays in bar 2"))
   expect listen(tab, "Play First climb") == first_climb_tune

@@ -1,11 +1,13 @@
-// The settings of a piece's parts.
+// The settings of a piece's parts, and the buttons that try them.
 import icons { Icon }
+import ./aim
 import ./collection { Find }
 import ./guide { Species, identify }
 import ./notebook
 import ./pieces { Loudness, Part, Piece, most_parts }
 import ./playback_view { IconButton }
 import ./shelf
+import ./stage
 import ./tones { note_name, tread_count }
 
 // In the order of the collection's cards.
@@ -71,28 +73,36 @@ view PartFields(id: Str, at: Size, part: Part) {
     <IconButton label="Remove part {at + 1}" on.click={shelf.change(id, it => it.remove_part(at))}>
       <Icon name={icons.x}/>
     </IconButton>
-    <PartThrow part={part}/>
+    <PartThrow at={at} part={part}/>
   </li>
 }
 
 pub view PartsList(piece: Piece) {
   <ol class="parts" aria-label="Parts">
     for at, part in piece.parts key at {
-      <li class="told">
+      <li>
         "{at + 1} {identify(part.gait()).label} on {note_name(part.note)}, {part.loudness.name} "
-        <PartThrow part={part}/>
+        <PartThrow at={at} part={part}/>
       </li>
     }
   </ol>
 }
 
-// Showing the throw of a gait that's still missing would spoil the hunt.
-view PartThrow(part: Part) {
-  <small class="throw muted">
-    if notebook.collection.has(part.gait()) {
-      {part.throw.label()}
-    } else {
-      <em>"not found yet"</em>
-    }
-  </small>
+// Showing the throw of a gait that's still missing would spoil the hunt, and so would aiming at it.
+view PartThrow(at: Size, part: Part) {
+  live is_shown = notebook.collection.has(part.gait())
+
+  fn try_part() {
+    if @is_shown { aim.set(part.throw) }
+    stage.try_part(part)
+  }
+
+  // The button comes first, where a finger that misses it can't remove a part.
+  <div class="trying">
+    <button class="small" aria-label="Try part {at + 1}" on.click={try_part()}>"Try"</button>
+    " "
+    <small class="throw muted">
+      if @is_shown { {part.throw.label()} } else { <em>"not found yet"</em> }
+    </small>
+  </div>
 }

@@ -6,7 +6,7 @@ import ./flights { Flight, Touch }
 import ./hunt { Hunt }
 import ./notebook
 import ./performances { Performance }
-import ./pieces { Bar, Piece }
+import ./pieces { Bar, Part, Piece }
 import ./speaker { Sound, Speaker }
 import ./stair { Stair }
 import ./throws { Throw }
@@ -52,6 +52,12 @@ pub fn launch(throw: Throw, companions: [Throw] = []) {
 }
 
 pub fn launch_handful(throw: Throw) { launch(throw, companions: throw.neighbors()) }
+
+pub fn try_part(part: Part) {
+  begin()
+  stop_playing()
+  @hunt.try_out(part.throw, @stair.throwing_tread())
+}
 
 pub fn replay(finds: [Find]) {
   begin()

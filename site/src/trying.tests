@@ -1,0 +1,128 @@
+// Trying one part of a piece by itself.
+import test_tabs { BrowserTab, css, wait }
+import ./driving {
+  FakeSpeaker, compose_first_climb, first_climb_tune, listen, make_throw, open_page_after,
+  open_page_with, put_on_shelf, readout, semitones_climbed, sounds_heard,
+}
+import ./samples { canter, first_climb, wood_canter, wood_walk }
+import ./speaker { Speaker }
+import ./throws { Throw }
+
+with test_tabs, Speaker = FakeSpeaker {}
+
+fn open_first_climb() -> BrowserTab {
+  tab = open_page_with([canter, wood_walk])
+  compose_first_climb(tab)
+  tab
+}
+
+fn is_aimed_at(tab: BrowserTab, throw: Throw) -> Bool {
+  tab.name_of(css(".map")) == "Map of throws, aimed at {throw.label()}"
+}
+
+fn jumps_shown(tab: BrowserTab) -> Text { tab.texts(css(".jumps li")).join("") }
+
+// The rubber throw's 26th jump ends after 11.7 seconds, and its 27th after 12.2. This waits for
+// whole frames, since `listen` has to start at one.
+fn watch_canter(tab: BrowserTab) {
+  wait(11.8s)
+  expect readout(tab) == ["Listening for a gait…", "2·2·3 has come round 7 times of 8."]
+  wait(600ms)
+  expect readout(tab)[0] == "Canter: short, short, long" and tab.count(css(".pips .lit")) == 8
+  expect jumps_shown(tab) == "222" + "223".repeat(8)
+}
+
+test "a part is thrown from the start, is named at its eighth round, and bounces on" {
+  tab = open_first_climb()
+  tab.click("Glass")
+  tab.click("Try part 1")
+  expect is_aimed_at(tab, canter) and Speaker.wake.calls.size == 1
+  watch_canter(tab)
+  expect sounds_heard().size == 27
+  wait(3s)
+  expect semitones_climbed(sounds_heard())[26..32] == [2, 2, 3, 2, 2, 3]
+}
+
+test "a soft part is as loud as a throw, even if it has no bars" {
+  tab = open_first_climb()
+  if each(false, true) { tab.click("Part 2, bar 2") }
+  tab.click("Try part 2")
+  expect is_aimed_at(tab, wood_walk)
+  wait(3.4s)
+  expect readout(tab)[0] == "Listening for a gait…"
+  wait(400ms)
+  expect readout(tab)[0] == "Walk: even"
+  expect semitones_climbed(sounds_heard()) == List.filled(7, 2)
+  expect sounds_heard().all(sound => sound.volume == 1.0)
+}
+
+test "a try sounds just like the link on its card, at every tempo, whatever the part's note" {
+  clicks = each(0..4)
+  heard = ["Try part 2", wood_walk.label()].map(control => {
+    tab = open_page_with([canter, wood_walk])
+    put_on_shelf(tab, first_climb())
+    tab.click("Edit First climb")
+    for label in ["1×", "2×", "4×"][..clicks] { tab.click("Tempo {label}") }
+    wait(1400ms)
+    tune = listen(tab, control)
+    tab.close()
+    tune
+  })
+
+  expect heard[0] == heard[1] and not heard[0].is_empty()
+}
+
+test "a try ends a piece, which stays open and plays as it did before" {
+  tab = open_first_climb()
+  tab.click("Play First climb")
+  wait(1s)
+  tab.click("Try part 1")
+  expect tab.count(css(".score [aria-current=true]")) == 0 and tab.is_visible("Gait of part 1")
+
+  // Walk's is the only wooden ball.
+  watch_canter(tab)
+  expect not sounds_heard().any(it => it.voice is :tone(_, :wood))
+
+  // The tried ball fades out behind the first play.
+  if each(false, true) { tab.reload() } else { _ = listen(tab, "Play First climb") }
+  expect listen(tab, "Play First climb") == first_climb_tune
+}
+
+test "a ball that was thrown before a try still gets its verdict" {
+  tab = open_first_climb()
+  make_throw(tab, Throw { ball: :wood, push: 1, lift: 13 })
+  tab.click("Try part 1")
+  wait(2s)
+  expect tab.texts(css(".finds h3")) == ["Walk 2", "Canter 2·2·3"]
+  wait(2s)
+  expect tab.texts(css(".finds h3")) == ["Tiptoe 1", "Walk 2", "Canter 2·2·3"]
+  expect jumps_shown(tab).starts_with("222223")
+}
+
+test "a try by keyboard ends a replay and a pause" {
+  tab = open_first_climb()
+  tab.click("Play all")
+  tab.click("Pause")
+  tab.press_in("Remove part 2", "tab")
+  tab.press(each("enter", "space"))
+  expect tab.is_focused("Try part 2") and tab.is_disabled("Stop") and tab.is_visible("Pause")
+  wait(4s)
+  expect readout(tab)[0] == "Walk: even" and tab.count(css(".ball")) == 1
+}
+
+test "a try goes on unheard while it's muted" {
+  tab = open_first_climb()
+  tab.click("Mute")
+  tab.click("Try part 2")
+  wait(4s)
+  expect readout(tab)[0] == "Walk: even" and sounds_heard().is_empty()
+}
+
+test "a try makes the part's throw and not the card's, which stays as it was" {
+  tab = open_page_after([wood_canter, canter])
+  put_on_shelf(tab, first_climb())
+  for control in ["Glass", "Edit First climb", "Try part 1"] { tab.click(control) }
+  expect is_aimed_at(tab, canter)
+  watch_canter(tab)
+  expect tab.texts(css(".finds .link")) == [wood_canter.label()]
+}
