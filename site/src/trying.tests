@@ -1,10 +1,15 @@
 // Trying one part of a piece by itself.
+import json
 import test_tabs { BrowserTab, css, wait }
+import ./aim { opening_throw }
 import ./driving {
   FakeSpeaker, compose_first_climb, first_climb_tune, listen, make_throw, open_page_after,
-  open_page_with, put_on_shelf, readout, semitones_climbed, sounds_heard,
+  open_page_with, put_on_shelf, readout, semitones_climbed, sounds_heard, hurry, listed, open_page,
+  saved_collection, throws_shown,
 }
-import ./samples { canter, first_climb, wood_canter, wood_walk }
+import ./links { fragment_of }
+import ./pieces { Piece }
+import ./samples { canter, first_climb, largest_piece, wood_canter, wood_walk }
 import ./speaker { Speaker }
 import ./throws { Throw }
 
@@ -14,6 +19,14 @@ fn open_first_climb() -> BrowserTab {
   tab = open_page_with([canter, wood_walk])
   compose_first_climb(tab)
   tab
+}
+
+// Opens the piece in the editor, or else by its link.
+fn show(tab: BrowserTab, piece: Piece, is_by_link: Bool) {
+  if is_by_link { return tab.visit("/#{fragment_of(piece)}") }
+
+  put_on_shelf(tab, piece)
+  tab.click("Edit {piece.name}")
 }
 
 fn is_aimed_at(tab: BrowserTab, throw: Throw) -> Bool {
@@ -125,4 +138,74 @@ test "a try makes the part's throw and not the card's, which stays as it was" {
   expect is_aimed_at(tab, canter)
   watch_canter(tab)
   expect tab.texts(css(".finds .link")) == [wood_canter.label()]
+}
+
+test "trying a gait that's missing names it, but neither gives its throw away nor collects it" {
+  tab = open_page()
+  show(tab, first_climb(), each(false, true))
+  tab.click("Try part 2")
+  wait(4s)
+  expect readout(tab)[0] == "Walk: even" and is_aimed_at(tab, opening_throw)
+  expect throws_shown(tab) == ["not found yet", "not found yet"]
+  expect tab.texts(css("#collection-title")) == ["Collection 0 of 21"]
+  expect saved_collection(tab, [wood_walk]).is_empty()
+}
+
+test "trying someone else's throw of a collected gait aims at it, and only throwing it marks it" {
+  tab = open_page_after([wood_canter])
+  before = saved_collection(tab, [wood_canter, canter])
+  show(tab, first_climb(), each(false, true))
+  for control in ["Glass", "Try part 1"] { tab.click(control) }
+  watch_canter(tab)
+  expect is_aimed_at(tab, canter) and tab.count(css(".map .settled")) == 0
+  expect saved_collection(tab, [wood_canter, canter]) == before
+  tab.click("Throw")
+  watch_canter(tab)
+  expect tab.count(css(".map .settled")) == 1
+}
+
+test "a tried ball that's left behind carries on, and still collects nothing" {
+  tab = open_page()
+  show(tab, first_climb(), true)
+  tab.click("Try part 2")
+  tab.click(each("Try part 1", "Throw", "Play First climb", "Keep"))
+  wait(5s)
+  expect sounds_heard().count(it => it.voice is :tone(_, :wood)) >= 8
+  expect saved_collection(tab, [wood_walk]).is_empty()
+}
+
+test "a try follows an edit of the parts" {
+  tab = open_first_climb()
+  if each(false, true) { tab.click("Remove part 1") } else { tab.type("Gait of part 1", "Walk") }
+  tab.click("Try part 1")
+  wait(4s)
+  expect is_aimed_at(tab, wood_walk) and readout(tab)[0] == "Walk: even"
+}
+
+test "trying every part of the largest piece, over and over, changes nothing that's saved" {
+  piece = largest_piece()
+  tab = open_page()
+  show(tab, piece, false)
+  hurry(tab)
+  for turn in 0..48 { tab.click("Try part {turn % 8 + 1}") }
+  wait(4s)
+  expect readout(tab)[0] == "Canter: short, short, long" and tab.count(css(".ball")) == 1
+  expect tab.stored_file("pieces/{piece.name}")?.text() == json.encode(piece)
+  expect listed(tab).size == 1 and saved_collection(tab, [canter]).is_empty()
+}
+
+test "on a phone, each button fits, and tapping one doesn't scroll the page" {
+  tab = open_page_with([canter])
+  tab.resize(320, 740)
+  show(tab, largest_piece(), each(false, true))
+  tab.click("Glass")
+  tab.focus("Try part 8")
+  wait(1s)
+  before = tab.bounding_boxes(css(".parts .small"))
+  expect before.size == 8 and before.all(box => box.height >= 24.0 and box.x + box.width <= 320.0)
+  tab.tap("Try part 8")
+  wait(1s)
+  expect is_aimed_at(tab, canter) and jumps_shown(tab).starts_with("2")
+  expect tab.bounding_boxes(css(".parts .small")) == before
+  expect not tab.overflows_horizontally(css("html"))
 }
