@@ -18,6 +18,12 @@ pub type Hunt {
       if (old self).awaits(throw) { @awaits(throw) }
     }
   }
+  // It only starts waiting when the listener makes it, and never by being tried out.
+  claim every method except [launch] {
+    every throw: Throw {
+      if @awaits(throw) { (old self).awaits(throw) }
+    }
+  }
 
 // What happened during one frame. `decided` has the throws that have just had their verdicts,
 // apart from tryouts.
@@ -43,6 +49,11 @@ pub fn Hunt.new() -> Hunt { Hunt {} }
 
 pub fn Hunt.launch(edit self, throw: Throw, tread: Int, companions: [Throw] = []) {
   claim @awaits(throw) and every companion in companions { @awaits(companion) }
+  claim every other: Throw {
+    if @awaits(other) {
+      (old self).awaits(other) or other == throw or companions.has(other)
+    }
+  }
 
   @stop_following()
   @followed = Flight(throw, tread)
@@ -52,6 +63,9 @@ pub fn Hunt.launch(edit self, throw: Throw, tread: Int, companions: [Throw] = []
 
 // The ball is followed like any other, but its verdict isn't reported, so it's never recorded.
 pub fn Hunt.try_out(edit self, throw: Throw, tread: Int) {
+  // It's that very throw, from its first hop.
+  claim @followed is some(flight) and flight.throw == throw and flight.jumps().is_empty()
+
   @stop_following()
   @followed = Flight(throw, tread, is_tryout: true)
   @companions = []
@@ -68,6 +82,9 @@ pub fn Hunt.advance(edit self, seconds: F64) -> News {
   claim every throw: Throw {
     if (old self).awaits(throw) { @awaits(throw) or result.decided.has(throw) }
   }
+
+  // Nothing is reported but a throw that was waiting, so a tryout can't reach the collection.
+  claim every throw in result.decided { (old self).awaits(throw) }
 
   var news = News {}
   if edit @followed is some(flight) {

@@ -3,6 +3,7 @@ import icons { Icon }
 import ./aim
 import ./collection { Find }
 import ./guide { Species, identify }
+import ./hunt { Hunt }
 import ./notebook
 import ./pieces { Loudness, Part, Piece, most_parts }
 import ./playback_view { IconButton }
@@ -89,20 +90,26 @@ pub view PartsList(piece: Piece) {
 }
 
 // Showing the throw of a gait that's still missing would spoil the hunt, and so would aiming at it.
+fn is_throw_shown(part: Part) -> Bool { notebook.collection.has(part.gait()) }
+
+fn try_part(part: Part) {
+  claim stage.try_part(part: part) called
+
+  // A try saves nothing, so it changes no piece, and it makes no throw that would be recorded.
+  claim never uses Storage
+  claim Hunt.launch never called
+
+  if is_throw_shown(part) { aim.set(part.throw) }
+  stage.try_part(part)
+}
+
 view PartThrow(at: Size, part: Part) {
-  live is_shown = notebook.collection.has(part.gait())
-
-  fn try_part() {
-    if @is_shown { aim.set(part.throw) }
-    stage.try_part(part)
-  }
-
   // The button comes first, where a finger that misses it can't remove a part.
   <div class="trying">
-    <button class="small" aria-label="Try part {at + 1}" on.click={try_part()}>"Try"</button>
+    <button class="small" aria-label="Try part {at + 1}" on.click={try_part(part)}>"Try"</button>
     " "
     <small class="throw muted">
-      if @is_shown { {part.throw.label()} } else { <em>"not found yet"</em> }
+      if is_throw_shown(part) { {part.throw.label()} } else { <em>"not found yet"</em> }
     </small>
   </div>
 }

@@ -54,6 +54,9 @@ pub fn launch(throw: Throw, companions: [Throw] = []) {
 pub fn launch_handful(throw: Throw) { launch(throw, companions: throw.neighbors()) }
 
 pub fn try_part(part: Part) {
+  claim Hunt.try_out(throw: part.throw) called
+  claim before Hunt.try_out(_, throw, _) { throw == part.throw }
+
   begin()
   stop_playing()
   @hunt.try_out(part.throw, @stair.throwing_tread())
