@@ -84,6 +84,9 @@ pub fn put_on_shelf(tab: BrowserTab, piece: Piece) {
   tab.store_file("pieces/{piece.name}", json.encode(piece).bytes)
 }
 
+// What's saved of a piece that was put on the shelf.
+pub fn saved_text(tab: BrowserTab, name: Str) -> Text? { tab.stored_file("pieces/{name}")?.text() }
+
 pub fn listed(tab: BrowserTab) -> List<Text> { tab.texts(css(".pieces .title")) }
 
 pub fn readout(tab: BrowserTab) -> List<Text> { tab.texts(css(".readout h2, .readout p")) }
