@@ -5,6 +5,7 @@ import ./driving { FakeSpeaker, listed, notebook_text, put_on_shelf, saved_text 
 import ./pieces { Piece }
 import ./samples { Sketch, compose, first_climb, wood_walk }
 import ./speaker { Speaker }
+import ./tones { Note }
 
 with test_tabs, Speaker = FakeSpeaker {}
 
@@ -38,10 +39,16 @@ fn scroll_to(tab: BrowserTab, target: Str, share: F64, height: Int) -> Spot {
 }
 
 // Taps whatever is there.
-fn tap_at(tab: BrowserTab, spot: Spot) {
+fn tap_at(tab: BrowserTab, spot: Spot, is_mouse: Bool = false) {
   page = tab.bounding_box(css("main"))
-  tab.finger_down(css("main"), spot.x - page.x, spot.y - page.y)
-  tab.finger_up()
+  if is_mouse {
+    tab.point_at(css("main"), spot.x - page.x, spot.y - page.y)
+    tab.pointer_down()
+    tab.pointer_up()
+  } else {
+    tab.finger_down(css("main"), spot.x - page.x, spot.y - page.y)
+    tab.finger_up()
+  }
 }
 
 test "a double tap on Canter's × leaves Walk, and a later tap removes that" {
@@ -59,4 +66,49 @@ test "a double tap on Canter's × leaves Walk, and a later tap removes that" {
   tab.tap("Remove part 1")
   tab.reload()
   expect listed(tab) == ["First climb 2 bars, 0 parts"]
+}
+
+// Each part has a note of its own, so that they can be told apart.
+fn piece_with(notes: [Note]) -> Piece {
+  compose("Air", 8, notes.map(note => Sketch { throw: wood_walk, note, bars: [1] }))
+}
+
+// What's shown, and where it's scrolled to.
+fn state_of(tab: BrowserTab) -> (Text, F64) { (tab.screen(), tab.bounding_box(css("main")).y) }
+
+// Removing a part moves a grid's cell, a field, a button or another × to where its own × was.
+test "the second tap does nothing at all, whichever part it is and however the page is scrolled" {
+  set_time_limit(240s)
+  (width, height, is_mouse) = each((390, 844, false), (360, 740, false), (390, 844, true))
+  tab = open_on_phone(piece_with([]), width, height)
+  tab.click("Pause")
+  for (parts, at) in [(1, 0), (2, 0), (2, 1), (8, 1), (8, 7)] {
+    notes = List.filled_by(parts, i => Note(i))
+    for share in [0.1, 0.3, 0.5, 0.9] {
+      put_on_shelf(tab, piece_with(notes))
+      spot = scroll_to(tab, "Remove part {at + 1}", share, height)
+      tap_at(tab, spot, is_mouse: is_mouse)
+      after_one = state_of(tab)
+
+      // A finger doesn't come down in quite the same place.
+      wait(490ms)
+      tap_at(tab, Spot { x: spot.x - 4.0, y: spot.y - 6.0 }, is_mouse: is_mouse)
+      expect saved_text(tab, "Air") == json.encode(piece_with(notes.filter(note => note != at)))
+      expect state_of(tab) == after_one
+
+      // On a phone, that would bring up the keyboard or a list.
+      expect tab.count(css("input:focus, select:focus")) == 0
+    }
+  }
+}
+
+test "a tap counts if it's over half a second later, or somewhere else" {
+  tab = open_on_phone(piece_with([0, 1, 2, 3, 4, 5, 6, 7]), 390, 844)
+  spot = scroll_to(tab, "Remove part 2", 0.1, 844)
+  tap_at(tab, spot)
+  wait(510ms)
+  tap_at(tab, spot)
+  expect listed(tab) == ["Air 8 bars, 6 parts"]
+  tab.tap("Remove part 4")
+  expect listed(tab) == ["Air 8 bars, 5 parts"]
 }
