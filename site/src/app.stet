@@ -2,6 +2,7 @@ import widgets/dialog
 import widgets/toasts
 import widgets/tooltips
 import ./collection_view { CollectionPanel }
+import ./double_taps
 import ./guide { identify }
 import ./help_view { Help }
 import ./hunt { Hunt }
@@ -42,7 +43,7 @@ claim never uses Storage.set except [notebook.save, notebook.erase, Storage.set_
 claim before shelf.delete(_) { dialog.confirm(accept: "Delete") returned true }
 
 view Page() {
-  <main class="dark" on.keydown={keys.press(event)}>
+  <main class="dark" on.keydown={keys.press(event)} on.pointerdown={double_taps.press(event)}>
     <section class="stage" aria-label="The stair">
       <header>
         <h1>"The Endless Bouncing Stair"</h1>

@@ -112,3 +112,11 @@ test "a tap counts if it's over half a second later, or somewhere else" {
   tab.tap("Remove part 4")
   expect listed(tab) == ["Air 8 bars, 5 parts"]
 }
+
+test "a key still works after a second tap has been dropped" {
+  tab = open_on_phone(piece_with([0, 1, 2]), 390, 844)
+  spot = scroll_to(tab, "Remove part 1", 0.5, 844)
+  for _ in 0..2 { tap_at(tab, spot) }
+  tab.press_in("Remove part 1", "enter")
+  expect saved_text(tab, "Air") == json.encode(piece_with([2]))
+}

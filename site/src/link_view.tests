@@ -90,9 +90,11 @@ test "nothing that's done with the largest piece changes the saved collection" {
   for control in ["Tempo 1×", "Tempo 2×", "Play {largest_piece().name}"] { tab.click(control) }
   wait(19s)
   expect Speaker.play.calls.size - sounds_before == 8 * 164
+  for control in ["Keep", "Remove part 1"] { tab.click(control) }
+
+  // Sooner than this, only Chromium could tell whether the next click is a double tap.
+  wait(600ms)
   for control in [
-    "Keep",
-    "Remove part 1",
     "Add a part",
     "Part 1, bar 1",
     "Play {largest_piece().name}",

@@ -2,6 +2,7 @@
 import icons { Icon }
 import ./aim
 import ./collection { Find }
+import ./double_taps
 import ./guide { Species, identify }
 import ./hunt { Hunt }
 import ./notebook
@@ -45,6 +46,11 @@ view PartFields(id: Str, at: Size, part: Part) {
     }
   }
 
+  fn remove(click: PointerEvent) {
+    double_taps.drop_second(click)
+    shelf.change(id, it => it.remove_part(at))
+  }
+
   <li class="settings">
     <span style.color="oklch(80% 0.15 {@species.hue()})">"{at + 1}"</span>
     <select
@@ -71,7 +77,7 @@ view PartFields(id: Str, at: Size, part: Part) {
     >
       for loudness in Loudness.all { <option value={loudness.name}>{loudness.label}</option> }
     </select>
-    <IconButton label="Remove part {at + 1}" on.click={shelf.change(id, it => it.remove_part(at))}>
+    <IconButton label="Remove part {at + 1}" on.click={remove(event)}>
       <Icon name={icons.x}/>
     </IconButton>
     <PartThrow at={at} part={part}/>
