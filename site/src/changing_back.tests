@@ -1,9 +1,10 @@
 // What an open piece remembers, so that a slip of a key can be taken back.
 import json
-import test_tabs { BrowserTab, css }
+import test_tabs { BrowserTab, css, wait }
 import ./driving { FakeSpeaker, open_page_with, put_on_shelf, saved_text, throws_shown }
 import ./links { fragment_of }
-import ./samples { canter, first_climb, wood_canter, wood_walk }
+import ./pieces { Bar, Written }
+import ./samples { Sketch, canter, compose, first_climb, walk, wood_canter, wood_walk }
 import ./speaker { Speaker }
 import ./throws { Throw }
 
@@ -18,6 +19,12 @@ fn open_first_climb(found: List<Throw> = [wood_walk]) -> BrowserTab {
 
 fn gaits_offered(tab: BrowserTab, part: Int) -> List<Text> {
   tab.texts(css("#gait-{part - 1} option"))
+}
+
+// The wait keeps the next click from being taken for a double tap.
+fn remove_part(tab: BrowserTab, part: Int) {
+  tab.click("Remove part {part}")
+  wait(600ms)
 }
 
 test "Up and then Down gives back a gait that's missing, and only to its own part" {
@@ -43,4 +50,97 @@ test "Up and then Down gives back the sender's throw, and another part gets the 
   expect saved_text(tab, "First climb") == json.encode(first_climb())
   tab.type("Gait of part 2", "Canter")
   expect throws_shown(tab) == [canter.label(), wood_canter.label()]
+}
+
+const tiptoe = Throw { ball: :wood, push: 1, lift: 13 }
+
+// In the order of a part's list. The sender and the listener have no throw in common.
+table Choice | label: Str | sent: Throw | found: Throw? {
+  tiptoe     | "Tiptoe"   | tiptoe      | none
+  walk       | "Walk"     | walk        | some(wood_walk)
+  canter     | "Canter"   | canter      | some(wood_canter)
+}
+
+type Row = Int where 0 <= it <= 2
+type Forgetting = close | open_another | reload | edit_in_another_tab
+
+type Step =
+  | choose(Row, Choice)
+  | add
+  | remove(Row)
+  | edit_another_piece_in_another_tab
+  | forget(Forgetting)
+
+type Steps = List<Step> where it.size <= 16
+
+// `had` has each gait that the part has had since the piece was opened, with its throw.
+data ModelPart { gait: Choice, had: Map<Choice, Throw> }
+
+fn ModelPart.new(gait: Choice, throw: Throw) -> ModelPart {
+  ModelPart { gait, had: Map.of([gait], it => (it, throw)) }
+}
+
+fn ModelPart.throw_for(self, gait: Choice) -> Throw? {
+  if @had.get(gait) is some(throw) { throw } else { gait.found }
+}
+
+fn ModelPart.throw(self) -> Throw { @throw_for(@gait) else panic("a part has had its own gait") }
+
+fn saved_air(tab: BrowserTab) -> Written {
+  json.decode<Written>(saved_text(tab, "Air") else panic("the piece is saved"))
+}
+
+fn forget(tab: BrowserTab, way: Forgetting) {
+  match way {
+    :close => tab.click("Edit Air")
+    :open_another => tab.click("Edit Other")
+    :reload => tab.reload()
+    :edit_in_another_tab => {
+      var written = saved_air(tab)
+      if written.parts.is_empty() { return }
+
+      written.parts[0].note = (written.parts[0].note + 1) % 12
+      return tab.store_file("pieces/Air", json.encode(written).bytes)
+    }
+  }
+
+  tab.click("Edit Air")
+}
+
+test "an open piece remembers just what a plain model does, whatever is done to it" (steps: Steps) {
+  tab = open_page_with([wood_walk, wood_canter])
+  put_on_shelf(tab, compose("Air", 3, Choice.all.map(it => Sketch { throw: it.sent, bars: [1] })))
+  put_on_shelf(tab, compose("Other", 1, []))
+  tab.click("Edit Air")
+
+  var parts = Choice.all.map(it => ModelPart(it, it.sent))
+  for turn, step in steps {
+    match step {
+      :choose(at, gait) => if parts.get(at)?.throw_for(gait) is some(throw) {
+        tab.type("Gait of part {at + 1}", gait.label)
+        parts[at].gait = gait
+        parts[at].had[gait] = throw
+      }
+      :add => if parts.size < 8 {
+        tab.click("Add a part")
+        parts.push(ModelPart(:walk, wood_walk))
+      }
+      :remove(at) => if at < parts.size {
+        remove_part(tab, at + 1)
+        _ = parts.remove(at)
+      }
+      :edit_another_piece_in_another_tab => put_on_shelf(tab, compose("Other", Bar(turn + 2), []))
+      :forget(way) => {
+        forget(tab, way)
+        parts = parts.map(part => ModelPart(part.gait, part.throw()))
+      }
+    }
+
+    expect saved_air(tab).parts.map(part => part.throw) == parts.map(part => part.throw())
+    for at, part in parts {
+      offered = Choice.all.filter(gait => part.throw_for(gait) is not none)
+      expect gaits_offered(tab, at + 1) == offered.map(gait => "{gait.label}")
+      expect (throws_shown(tab)[at] == "not found yet") == (part.gait.found is none)
+    }
+  }
 }
