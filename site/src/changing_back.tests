@@ -86,6 +86,14 @@ fn ModelPart.throw_for(self, gait: Choice) -> Throw? {
 
 fn ModelPart.throw(self) -> Throw { @throw_for(@gait) else panic("a part has had its own gait") }
 
+fn ModelPart.offered(self) -> List<Text> {
+  Choice.all.filter(gait => @throw_for(gait) is not none).map(gait => "{gait.label}")
+}
+
+fn ModelPart.throw_shown(self) -> Text {
+  if @gait.found is none { "not found yet" } else { @throw().label() }
+}
+
 fn saved_air(tab: BrowserTab) -> Written {
   json.decode<Written>(saved_text(tab, "Air") else panic("the piece is saved"))
 }
@@ -111,7 +119,7 @@ test "an open piece remembers just what a plain model does, whatever is done to 
   tab = open_page_with([wood_walk, wood_canter])
   put_on_shelf(tab, compose("Air", 3, Choice.all.map(it => Sketch { throw: it.sent, bars: [1] })))
   put_on_shelf(tab, compose("Other", 1, []))
-  tab.click("Edit Air")
+  for control in ["Pause", "Edit Air"] { tab.click(control) }
 
   var parts = Choice.all.map(it => ModelPart(it, it.sent))
   for turn, step in steps {
@@ -137,10 +145,7 @@ test "an open piece remembers just what a plain model does, whatever is done to 
     }
 
     expect saved_air(tab).parts.map(part => part.throw) == parts.map(part => part.throw())
-    for at, part in parts {
-      offered = Choice.all.filter(gait => part.throw_for(gait) is not none)
-      expect gaits_offered(tab, at + 1) == offered.map(gait => "{gait.label}")
-      expect (throws_shown(tab)[at] == "not found yet") == (part.gait.found is none)
-    }
+    expect tab.texts(css("[id^=gait] option")) == parts.flat_map(part => part.offered())
+    expect throws_shown(tab) == parts.map(part => part.throw_shown())
   }
 }

@@ -1,9 +1,10 @@
 // The controls for editing one piece. Each edit is saved as it's made.
 import widgets/dialog
+import ./drafts { Draft }
 import ./grid_view { PieceGrid }
 import ./link_view { CopyLinkButton }
 import ./parts_view { PartsEditor }
-import ./pieces { Bar, Name, Piece, longest_name, most_bars }
+import ./pieces { Bar, Name, longest_name, most_bars }
 import ./shelf
 import ./stage
 
@@ -17,18 +18,20 @@ action ask_to_delete(id: Text, name: Text) {
   }
 }
 
-pub view Editor(id: Str, piece: Piece) {
+pub view Editor(id: Str, draft: Draft) {
+  piece = draft.piece
+
   <div class="fields">
-    <NameField name={piece.name} on.rename={shelf.change(id, it => it.rename(value))}/>
-    <LengthField last_bar={piece.last_bar} on.resize={shelf.change(id, it => it.resize(value))}/>
+    <NameField name={piece.name} on.rename={shelf.change(it => it.rename(value))}/>
+    <LengthField last_bar={piece.last_bar} on.resize={shelf.change(it => it.resize(value))}/>
   </div>
   <PieceGrid
     id="own-grid"
     piece={piece}
     current={stage.bar_of(id)}
-    on.toggle={shelf.change(id, it => it.toggle(value.0, value.1))}
+    on.toggle={shelf.change(it => it.toggle(value.0, value.1))}
   />
-  <PartsEditor id={id} piece={piece}/>
+  <PartsEditor draft={draft}/>
   <footer>
     <CopyLinkButton piece={piece}/>
     <button class="ghost small muted" on.click={ask_to_delete(id, piece.name)}>"Delete…"</button>

@@ -3,6 +3,7 @@ import icons { Icon }
 import ./aim
 import ./collection { Find }
 import ./double_taps
+import ./drafts { Draft }
 import ./guide { Species, identify }
 import ./hunt { Hunt }
 import ./notebook
@@ -15,21 +16,23 @@ import ./tones { note_name, tread_count }
 // In the order of the collection's cards.
 live finds: List<Find> = Species.all.filter_map(species => notebook.collection.get(species.gait()))
 
-pub view PartsEditor(id: Str, piece: Piece) {
+pub view PartsEditor(draft: Draft) {
+  live piece = draft.piece
+
   fn add() {
     find = @finds[0]
-    shelf.change(id, it => it.add_part(find))
-    Window.focus("gait-{piece.parts.size}")
+    shelf.change(it => it.add_part(find))
+    Window.focus("gait-{@piece.parts.size}")
   }
 
   <ol class="parts" aria-label="Parts" tabindex="-1">
-    for at, part in piece.parts key at { <PartFields id={id} at={at} part={part}/> }
+    for at, part in @piece.parts key at { <PartFields draft={draft} at={at} part={part}/> }
   </ol>
   <div class="adding">
-    <button class="small" disabled={@finds.is_empty() or piece.is_full()} on.click={add()}>
+    <button class="small" disabled={@finds.is_empty() or @piece.is_full()} on.click={add()}>
       <Icon name={icons.plus}/>"Add a part"
     </button>
-    if piece.is_full() {
+    if @piece.is_full() {
       <small class="muted">"A piece has up to {most_parts} parts."</small>
     } else if @finds.is_empty() {
       <small class="muted">"Collect a gait first."</small>
@@ -37,18 +40,14 @@ pub view PartsEditor(id: Str, piece: Piece) {
   </div>
 }
 
-view PartFields(id: Str, at: Size, part: Part) {
+view PartFields(draft: Draft, at: Size, part: Part) {
   live species = identify(part.gait())
-
-  fn choose(chosen: Species) {
-    if notebook.collection.get(chosen.gait()) is some(find) {
-      shelf.change(id, it => it.set_gait(at, find))
-    }
-  }
+  live offered =
+    Species.all.filter(it => draft.offer(at, it.gait(), notebook.collection) is not none)
 
   fn remove(click: PointerEvent) {
     double_taps.drop_second(click)
-    shelf.change(id, it => it.remove_part(at))
+    shelf.change(it => it.remove_part(at))
   }
 
   <li class="settings">
@@ -57,23 +56,23 @@ view PartFields(id: Str, at: Size, part: Part) {
       id="gait-{at}"
       aria-label="Gait of part {at + 1}"
       value={@species}
-      on.change={choose(value)}
+      on.change={shelf.change(it => it.choose_gait(at, value.gait(), notebook.collection))}
     >
-      for choice in Species.all if choice == @species or notebook.collection.has(choice.gait()) {
+      for choice in @offered {
         <option value={choice.name}>{choice.label}</option>
       }
     </select>
     <select
       aria-label="Note of part {at + 1}"
       value={part.note}
-      on.change={shelf.change(id, it => it.set_note(at, value))}
+      on.change={shelf.change(it => it.set_note(at, value))}
     >
       for note in 0..tread_count { <option value={note}>{note_name(note)}</option> }
     </select>
     <select
       aria-label="Loudness of part {at + 1}"
       value={part.loudness}
-      on.change={shelf.change(id, it => it.set_loudness(at, value))}
+      on.change={shelf.change(it => it.set_loudness(at, value))}
     >
       for loudness in Loudness.all { <option value={loudness.name}>{loudness.label}</option> }
     </select>

@@ -31,7 +31,7 @@ pub view ShelfPanel() {
 }
 
 view Row(entry: Entry) {
-  live is_open = shelf.open_id == entry.id
+  live is_open = shelf.opened?.id == entry.id
 
   <li>
     <div class="heading">
@@ -49,6 +49,6 @@ view Row(entry: Entry) {
         <Icon name={if @is_open { icons.chevron_up } else { icons.chevron_down }}/>
       </button>
     </div>
-    if @is_open { <Editor id={entry.id} piece={entry.piece}/> }
+    if @is_open and shelf.opened is some(opened) { <Editor id={entry.id} draft={opened.draft}/> }
   </li>
 }
