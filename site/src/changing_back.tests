@@ -1,10 +1,15 @@
 // What an open piece remembers, so that a slip of a key can be taken back.
 import json
 import test_tabs { BrowserTab, css, wait }
-import ./driving { FakeSpeaker, open_page_with, put_on_shelf, saved_text, throws_shown }
+import ./driving {
+  FakeSpeaker, bars_of, first_climb_tune, listen, notes_heard, open_page_with, put_on_shelf,
+  saved_text, throws_shown,
+}
 import ./links { fragment_of }
 import ./pieces { Bar, Written }
-import ./samples { Sketch, canter, compose, first_climb, walk, wood_canter, wood_walk }
+import ./samples {
+  Sketch, canter, compose, first_climb, largest_piece, walk, wood_canter, wood_walk,
+}
 import ./speaker { Speaker }
 import ./throws { Throw }
 
@@ -50,6 +55,62 @@ test "Up and then Down gives back the sender's throw, and another part gets the 
   expect saved_text(tab, "First climb") == json.encode(first_climb())
   tab.type("Gait of part 2", "Canter")
   expect throws_shown(tab) == [canter.label(), wood_canter.label()]
+}
+
+fn enter_bars(tab: BrowserTab, bars: Int) {
+  tab.type("Bars", "{bars}")
+  tab.press("enter")
+}
+
+fn bars_played(tab: BrowserTab) -> List<List<Int>> {
+  List.filled_by(tab.count(css(".parts li")), at => bars_of(tab, at + 1))
+}
+
+test "Down and then Up in Bars gives back the bar, and other added bars are silent" {
+  tab = open_first_climb()
+  for key in ["down", "up"] { tab.press_in("Bars", key) }
+  expect listen(tab, "Play First climb") == first_climb_tune
+  for bars in [1, 4] { enter_bars(tab, bars) }
+  expect bars_played(tab) == [[1], [2]]
+
+  enter_bars(tab, 1)
+  tab.reload()
+  tab.click("Edit First climb")
+  enter_bars(tab, 2)
+  expect bars_played(tab) == [[1], []]
+}
+
+test "a dropped bar comes back to the part that had it, though the parts have moved" {
+  tab = open_first_climb()
+  enter_bars(tab, 1)
+  remove_part(tab, 1)
+  tab.click("Add a part")
+  enter_bars(tab, 2)
+  expect bars_played(tab) == [[2], [1]]
+  expect gaits_offered(tab, 1) == ["Walk"] and gaits_offered(tab, 2) == ["Walk"]
+}
+
+test "entering 3 for 32 costs nothing" {
+  piece = largest_piece()
+  tab = open_page_with([wood_walk])
+  put_on_shelf(tab, piece)
+  tab.click("Edit {piece.name}")
+  for bars in [3, 32] { enter_bars(tab, bars) }
+  expect saved_text(tab, piece.name) == json.encode(piece)
+}
+
+test "a shortened piece is played, saved and sent without its dropped bars" {
+  tab = open_first_climb()
+  enter_bars(tab, 1)
+  shortened = compose("First climb", 1, [
+    Sketch { throw: canter, bars: [1] },
+    Sketch { throw: wood_walk, note: 7, loudness: :soft, bars: [] },
+  ])
+
+  _ = listen(tab, "Play First climb")
+  expect notes_heard() == "D E G A B" and saved_text(tab, "First climb") == json.encode(shortened)
+  tab.click("Copy link")
+  expect tab.copied()?.ends_with("#{fragment_of(shortened)}") == true
 }
 
 const tiptoe = Throw { ball: :wood, push: 1, lift: 13 }

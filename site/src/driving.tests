@@ -77,6 +77,12 @@ pub fn compose_first_climb(tab: BrowserTab) {
   }
 }
 
+pub fn bars_of(tab: BrowserTab, part: Int) -> List<Int> {
+  List
+    .filled_by(tab.count(css(".score thead th")) - 1, i => i + 1)
+    .filter(bar => tab.attribute("Part {part}, bar {bar}", "aria-pressed") == "true")
+}
+
 pub fn throws_shown(tab: BrowserTab) -> List<Text> { tab.texts(css(".parts .throw")) }
 
 // As if another tab had saved it.

@@ -1,5 +1,5 @@
 import test_tabs { BrowserTab, css }
-import ./driving { FakeSpeaker, open_page, put_on_shelf }
+import ./driving { FakeSpeaker, bars_of, open_page, put_on_shelf }
 import ./samples { first_climb }
 import ./speaker { Speaker }
 
@@ -10,12 +10,6 @@ fn open_first_climb() -> BrowserTab {
   put_on_shelf(tab, first_climb())
   tab.click("Edit First climb")
   tab
-}
-
-fn bars_of(tab: BrowserTab, part: Int) -> List<Int> {
-  List
-    .filled_by(tab.count(css(".score thead th")) - 1, i => i + 1)
-    .filter(bar => tab.attribute("Part {part}, bar {bar}", "aria-pressed") == "true")
 }
 
 test "a click turns one bar of one part on or off" {
