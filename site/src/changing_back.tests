@@ -123,10 +123,14 @@ table Choice | label: Str | sent: Throw | found: Throw? {
 }
 
 type Row = Int where 0 <= it <= 2
+type Length = Int where 1 <= it <= 4
 type Forgetting = close | open_another | reload | edit_in_another_tab
 
 type Step =
   | choose(Row, Choice)
+  | resize(Length)
+  | resize_and_back(Length)
+  | toggle(Row, Length)
   | add
   | remove(Row)
   | edit_another_piece_in_another_tab
@@ -134,12 +138,15 @@ type Step =
 
 type Steps = List<Step> where it.size <= 16
 
-// `had` has each gait that the part has had since the piece was opened, with its throw.
-data ModelPart { gait: Choice, had: Map<Choice, Throw> }
+// `had` has each gait that the part has had since the piece was opened, with its throw. `bars` has
+// those that were dropped too.
+data ModelPart { gait: Choice, had: Map<Choice, Throw>, bars: List<Int> }
 
-fn ModelPart.new(gait: Choice, throw: Throw) -> ModelPart {
-  ModelPart { gait, had: Map.of([gait], it => (it, throw)) }
+fn ModelPart.new(gait: Choice, throw: Throw, bars: List<Int>) -> ModelPart {
+  ModelPart { gait, had: Map.of([gait], it => (it, throw)), bars }
 }
+
+fn ModelPart.bars_up_to(self, length: Int) -> List<Int> { @bars.filter(bar => bar <= length) }
 
 fn ModelPart.throw_for(self, gait: Choice) -> Throw? {
   if @had.get(gait) is some(throw) { throw } else { gait.found }
@@ -159,30 +166,32 @@ fn saved_air(tab: BrowserTab) -> Written {
   json.decode<Written>(saved_text(tab, "Air") else panic("the piece is saved"))
 }
 
+// It's listed after "Other", whatever it has been renamed to.
+const air_title = css(".pieces > li:last-child .title")
+
 fn forget(tab: BrowserTab, way: Forgetting) {
   match way {
-    :close => tab.click("Edit Air")
+    :close => tab.click(air_title)
     :open_another => tab.click("Edit Other")
     :reload => tab.reload()
     :edit_in_another_tab => {
       var written = saved_air(tab)
-      if written.parts.is_empty() { return }
-
-      written.parts[0].note = (written.parts[0].note + 1) % 12
+      written.name = if written.name == "Air" { "Aria" } else { "Air" }
       return tab.store_file("pieces/Air", json.encode(written).bytes)
     }
   }
 
-  tab.click("Edit Air")
+  tab.click(air_title)
 }
 
 test "an open piece remembers just what a plain model does, whatever is done to it" (steps: Steps) {
   tab = open_page_with([wood_walk, wood_canter])
-  put_on_shelf(tab, compose("Air", 3, Choice.all.map(it => Sketch { throw: it.sent, bars: [1] })))
+  var length = 3
+  var parts = Choice.all.map(it => ModelPart(it, it.sent, [[2, 3], [1, 3], [2]][Int(it)]))
+  put_on_shelf(tab, compose("Air", 3, parts.map(it => Sketch { throw: it.throw(), bars: it.bars })))
   put_on_shelf(tab, compose("Other", 1, []))
   for control in ["Pause", "Edit Air"] { tab.click(control) }
 
-  var parts = Choice.all.map(it => ModelPart(it, it.sent))
   for turn, step in steps {
     match step {
       :choose(at, gait) => if parts.get(at)?.throw_for(gait) is some(throw) {
@@ -190,9 +199,23 @@ test "an open piece remembers just what a plain model does, whatever is done to 
         parts[at].gait = gait
         parts[at].had[gait] = throw
       }
+      :resize(bars) => {
+        enter_bars(tab, bars)
+        length = bars
+      }
+      :resize_and_back(other) => {
+        before = saved_text(tab, "Air")
+        for bars in [other, length] { enter_bars(tab, bars) }
+        expect saved_text(tab, "Air") == before
+      }
+      :toggle(at, bar) => if at < parts.size and bar <= length {
+        tab.click("Part {at + 1}, bar {bar}")
+        edit bars = parts[at].bars
+        if bars.has(bar) { bars.retain(other => other != bar) } else { bars.push(bar) }
+      }
       :add => if parts.size < 8 {
         tab.click("Add a part")
-        parts.push(ModelPart(:walk, wood_walk))
+        parts.push(ModelPart(:walk, wood_walk, List.filled_by(length, i => i + 1)))
       }
       :remove(at) => if at < parts.size {
         remove_part(tab, at + 1)
@@ -201,11 +224,14 @@ test "an open piece remembers just what a plain model does, whatever is done to 
       :edit_another_piece_in_another_tab => put_on_shelf(tab, compose("Other", Bar(turn + 2), []))
       :forget(way) => {
         forget(tab, way)
-        parts = parts.map(part => ModelPart(part.gait, part.throw()))
+        parts = parts.map(part => ModelPart(part.gait, part.throw(), part.bars_up_to(length)))
       }
     }
 
-    expect saved_air(tab).parts.map(part => part.throw) == parts.map(part => part.throw())
+    saved = saved_air(tab)
+    expect saved.last_bar == length
+    expect saved.parts.map(part => (part.throw, part.bars))
+      == parts.map(part => (part.throw(), Set.of(part.bars_up_to(length).map(bar => Bar(bar)))))
     expect tab.texts(css("[id^=gait] option")) == parts.flat_map(part => part.offered())
     expect throws_shown(tab) == parts.map(part => part.throw_shown())
   }
