@@ -2,16 +2,27 @@
 // ever played, saved or sent.
 import ./collection { Collection, Find }
 import ./gait { Gait }
-import ./pieces { Bar, Loudness, Name, Piece }
+import ./pieces { Bar, Loudness, Name, Piece, most_bars }
 import ./tones { Note }
 
-// For each part, `had` has every gait that it has had, with the throw that it had then.
-pub type Draft { pub readonly piece: Piece, had: List<Collection> }
-  claim @had.size == @piece.parts.size
+// `whole` is as long as a piece can be, so it still has the bars that come after `last_bar`. For
+// each part, `had` has every gait that it has had, with the throw that it had then.
+pub type Draft { whole: Piece, last_bar: Bar, had: List<Collection> }
+  claim @whole.last_bar == most_bars and @had.size == @whole.parts.size
 
 pub fn Draft.new(piece: Piece) -> Draft {
-  Draft { piece, had: piece.parts.map(part => Collection([part.throw])) }
+  var whole = piece
+  whole.resize(most_bars)
+  Draft { whole, last_bar: piece.last_bar, had: piece.parts.map(part => Collection([part.throw])) }
 }
+
+pub fn Draft.piece(self) -> Piece {
+  var piece = @whole
+  piece.resize(@last_bar)
+  piece
+}
+
+pub fn Draft.resize(edit self, last_bar: Bar) { @last_bar = last_bar }
 
 // What choosing this gait would give the part, or none if it isn't offered.
 pub fn Draft.offer(self, at: Size, gait: Gait, collection: Collection) -> Find? {
@@ -21,27 +32,25 @@ pub fn Draft.offer(self, at: Size, gait: Gait, collection: Collection) -> Find? 
 pub fn Draft.choose_gait(edit self, at: Size, gait: Gait, collection: Collection) {
   find = @offer(at, gait, collection) else return
   _ = @had[at].add(find.throw)
-  @piece.set_gait(at, find)
+  @whole.set_gait(at, find)
 }
 
 pub fn Draft.add_part(edit self, find: Find) {
-  @piece.add_part(find)
+  @whole.add_part(find, @last_bar)
   @had.push(Collection([find.throw]))
 }
 
 pub fn Draft.remove_part(edit self, at: Size) {
-  @piece.remove_part(at)
+  @whole.remove_part(at)
   _ = @had.remove(at)
 }
 
-pub fn Draft.resize(edit self, last_bar: Bar) { @piece.resize(last_bar) }
+pub fn Draft.toggle(edit self, at: Size, bar: Bar) { @whole.toggle(at, bar) }
 
-pub fn Draft.toggle(edit self, at: Size, bar: Bar) { @piece.toggle(at, bar) }
+pub fn Draft.rename(edit self, name: Name) { @whole.rename(name) }
 
-pub fn Draft.rename(edit self, name: Name) { @piece.rename(name) }
-
-pub fn Draft.set_note(edit self, at: Size, note: Note) { @piece.set_note(at, note) }
+pub fn Draft.set_note(edit self, at: Size, note: Note) { @whole.set_note(at, note) }
 
 pub fn Draft.set_loudness(edit self, at: Size, loudness: Loudness) {
-  @piece.set_loudness(at, loudness)
+  @whole.set_loudness(at, loudness)
 }

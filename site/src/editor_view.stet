@@ -19,7 +19,7 @@ action ask_to_delete(id: Text, name: Text) {
 }
 
 pub view Editor(id: Str, draft: Draft) {
-  piece = draft.piece
+  piece = draft.piece()
 
   <div class="fields">
     <NameField name={piece.name} on.rename={shelf.change(it => it.rename(value))}/>

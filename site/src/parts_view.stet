@@ -17,7 +17,7 @@ import ./tones { note_name, tread_count }
 live finds: List<Find> = Species.all.filter_map(species => notebook.collection.get(species.gait()))
 
 pub view PartsEditor(draft: Draft) {
-  live piece = draft.piece
+  live piece = draft.piece()
 
   fn add() {
     find = @finds[0]

@@ -118,12 +118,13 @@ pub fn Piece.resize(edit self, last_bar: Bar) {
 
 pub fn Piece.is_full(self) -> Bool { @parts.size == most_parts }
 
-// A new part plays throughout. Only a collection can make a Find, so its gait has been collected.
-pub fn Piece.add_part(edit self, find: Find) {
-  require not @is_full()
+// The new part plays in every bar up to `last_bar`. Only a collection can make a Find, so its gait
+// has been collected.
+pub fn Piece.add_part(edit self, find: Find, last_bar: Bar) {
+  require not @is_full() and last_bar <= @last_bar
 
   var bars = Set<Bar>()
-  for bar in 1..=@last_bar { bars.add(bar) }
+  for bar in 1..=last_bar { bars.add(bar) }
   @parts.push(Part { throw: find.throw, note: 0, loudness: :medium, bars })
 }
 

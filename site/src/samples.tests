@@ -26,7 +26,7 @@ pub data Sketch { throw: Throw, note: Note = 0, loudness: Loudness = :loud, bars
 pub fn compose(name: Name, last_bar: Bar, sketches: [Sketch]) -> Piece {
   var piece = Piece(name, last_bar)
   for at, sketch in sketches {
-    piece.add_part(Collection([sketch.throw]).finds[0])
+    piece.add_part(Collection([sketch.throw]).finds[0], last_bar)
     piece.set_note(at, sketch.note)
     piece.set_loudness(at, sketch.loudness)
     for bar in 1..=last_bar {

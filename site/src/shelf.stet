@@ -30,7 +30,7 @@ pub fn toggle_open(id: Str) {
 
 // What a draft remembers is only good for the piece as this tab left it.
 fn follow_saved() {
-  if @opened is some(it) and @saved.all.get(it.id) != it.draft.piece { open(it.id) }
+  if @opened is some(it) and @saved.all.get(it.id) != it.draft.piece() { open(it.id) }
 }
 
 // Opens the piece, and returns its id. Ids sort by age, and no two are alike, so this never
@@ -46,7 +46,7 @@ pub fn add(piece: Piece) -> ignorable Text {
 pub fn change(make_change: fn(edit Draft)) {
   var edited = @opened else return
   make_change(edit edited.draft)
-  @saved.set(edited.id, edited.draft.piece)
+  @saved.set(edited.id, edited.draft.piece())
   @opened = edited
 }
 
