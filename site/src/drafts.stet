@@ -9,6 +9,7 @@ import ./tones { Note }
 // each part, `had` has every gait that it has had, with the throw that it had then.
 pub type Draft { whole: Piece, last_bar: Bar, had: List<Collection> }
   claim @whole.last_bar == most_bars and @had.size == @whole.parts.size
+  claim every at, part in @whole.parts { @had[at].finds.any(find => find.throw == part.throw) }
 
 pub fn Draft.new(piece: Piece) -> Draft {
   var whole = piece
@@ -17,6 +18,12 @@ pub fn Draft.new(piece: Piece) -> Draft {
 }
 
 pub fn Draft.piece(self) -> Piece {
+  // It has each part's bars up to the last, and the type sees to it that it has no others.
+  claim result.last_bar == @last_bar and result.parts.size == @whole.parts.size
+  claim every at, part in @whole.parts {
+    every bar in 1..=@last_bar { result.parts[at].bars.has(bar) == part.bars.has(bar) }
+  }
+
   var piece = @whole
   piece.resize(@last_bar)
   piece
@@ -30,6 +37,14 @@ pub fn Draft.offer(self, at: Size, gait: Gait, collection: Collection) -> Find? 
 }
 
 pub fn Draft.choose_gait(edit self, at: Size, gait: Gait, collection: Collection) {
+  // The part gets the throw that was offered, and forgets none. No other part learns of it.
+  claim if (old self).offer(at, gait, collection) is some(offered) {
+    @whole.parts[at].throw == offered.throw
+  }
+
+  claim every find in (old @had)[at].finds { @had[at].finds.has(find) }
+  claim every other in 0..@had.size { other == at or identical(@had[other], (old @had)[other]) }
+
   find = @offer(at, gait, collection) else return
   _ = @had[at].add(find.throw)
   @whole.set_gait(at, find)
@@ -53,4 +68,37 @@ pub fn Draft.set_note(edit self, at: Size, note: Note) { @whole.set_note(at, not
 
 pub fn Draft.set_loudness(edit self, at: Size, loudness: Loudness) {
   @whole.set_loudness(at, loudness)
+}
+
+// Changing the length, and changing it back, leaves the piece exactly as it was.
+pub proof fn length_changes_back(draft: Draft, other: Bar) {
+  spec back = with_length(with_length(draft, other), draft.piece().last_bar)
+  claim identical(back.piece(), draft.piece())
+}
+
+// So it is with a gait, even if the collection is another by then, as after starting over.
+pub proof fn gait_changes_back(
+  draft: Draft,
+  at: Size,
+  other: Gait,
+  earlier: Collection,
+  later: Collection,
+) {
+  require at < draft.whole.parts.size
+
+  claim if with_gait(draft, at, other, earlier) returns changed {
+    if with_gait(changed, at, draft.whole.parts[at].gait(), later) returns back {
+      identical(back.piece(), draft.piece())
+    }
+  }
+}
+
+fn with_length(take draft: Draft, last_bar: Bar) -> Draft {
+  draft.resize(last_bar)
+  draft
+}
+
+fn with_gait(take draft: Draft, at: Size, gait: Gait, collection: Collection) -> Draft {
+  draft.choose_gait(at, gait, collection)
+  draft
 }
