@@ -68,9 +68,12 @@ export async function openSite(folder, preamble) {
   await send("Page.addScriptToEvaluateOnNewDocument", { source: preamble }, sessionId)
 
   return {
-    async visit() {
+    send: (method, params) => send(method, params, sessionId),
+
+    async visit(path = "/") {
       const loaded = once(messages, "Page.loadEventFired")
-      await send("Page.navigate", { url: `http://127.0.0.1:${server.address().port}/` }, sessionId)
+      const url = `http://127.0.0.1:${server.address().port}${path}`
+      await send("Page.navigate", { url }, sessionId)
       await loaded
     },
 
@@ -79,6 +82,21 @@ export async function openSite(folder, preamble) {
       const { result, exceptionDetails } = await send("Runtime.evaluate", params, sessionId)
       if (exceptionDetails) throw new Error(result.description)
       return result.value
+    },
+
+    // Presses a button as a person would, which lets the page make sound.
+    async click(label) {
+      const { x, y } = await this.evaluate(`(async () => {
+        const find = () => [...document.querySelectorAll("button")]
+          .find(it => (it.ariaLabel ?? it.textContent) === ${JSON.stringify(label)})
+        while (!find()) await new Promise(requestAnimationFrame)
+        find().scrollIntoView({ block: "center", behavior: "instant" })
+        const box = find().getBoundingClientRect()
+        return { x: box.x + box.width / 2, y: box.y + box.height / 2 }
+      })()`)
+      for (const type of ["mousePressed", "mouseReleased"]) {
+        await this.send("Input.dispatchMouseEvent", { type, x, y, button: "left", clickCount: 1 })
+      }
     },
 
     async close() {
