@@ -6,30 +6,48 @@
   let now = 0
   let settings = null
   let context = null
+  let pressedAt = 0
   const frameRequests = new Map()
   let lastRequest = 0
 
+  // A frame that's held up bears the time at which it was due.
+  let frameDue = null
+
+  performance.now = () => now * 1000
   window.requestAnimationFrame = callback => {
     frameRequests.set(++lastRequest, callback)
     return lastRequest
   }
   window.cancelAnimationFrame = request => frameRequests.delete(request)
 
-  // As on a phone, there's no sound until the page has asked to resume.
+  // As on a phone, there's no sound until the page has asked to resume. A slow `device` holds up the
+  // page for `setUp` seconds, and starts its clock `start` seconds after it was asked for. One that
+  // `isHasty` says that it's running before then.
   window.AudioContext = class extends OfflineAudioContext {
-    state = "suspended"
+    isResumed = false
+    startsAt = 0
 
     constructor() {
       super(2, settings.seconds * settings.sampleRate, settings.sampleRate)
       context = this
+      if (!settings.device) return
+
+      this.startsAt = now + settings.device.start
+      frameDue = now + 1 / settings.frameRate
+      now += settings.device.setUp
+    }
+
+    get state() {
+      const hasStarted = now >= this.startsAt || settings.device.isHasty
+      return this.isResumed && hasStarted ? "running" : "suspended"
     }
 
     get currentTime() {
-      return now
+      return Math.max(now - this.startsAt, 0)
     }
 
     async resume() {
-      this.state = "running"
+      this.isResumed = true
     }
   }
 
@@ -64,12 +82,14 @@
   async function drawFrame() {
     const callbacks = [...frameRequests.values()]
     frameRequests.clear()
-    for (const callback of callbacks) callback(now * 1000)
+    for (const callback of callbacks) callback((frameDue ?? now) * 1000)
+    frameDue = null
     await settle()
   }
 
   const listener = {
     async click(label) {
+      pressedAt = now
       const buttons = [...document.querySelectorAll("button")]
       buttons.find(it => (it.ariaLabel ?? it.textContent) === label).click()
       await settle()
@@ -109,18 +129,31 @@
       await settle()
     },
 
-    // Opens a link to a piece whose parts all play throughout, and plays it.
-    async playPiece(parts) {
+    // Opens a link to a piece whose parts all play throughout.
+    async openPiece(parts) {
       const bars = Array.from({ length: 32 }, (_, i) => i + 1)
       const piece = { name: "Air", last_bar: 32, parts: parts.map(part => ({ ...part, bars })) }
       const base64 = btoa(JSON.stringify(piece))
       location.hash = "piece=" + base64.replaceAll("=", "").replaceAll("+", "-").replaceAll("/", "_")
       while (!document.querySelector(".opened")) await settle()
+    },
+
+    async playPiece(parts) {
+      await this.openPiece(parts)
       await this.click("Play Air")
     },
 
+    // It takes two frames, though only a sample of the recording.
+    async wakeSpeaker() {
+      await this.click("Mute")
+      await this.click("Unmute")
+      now += 1 / settings.sampleRate
+      await drawFrame()
+      await drawFrame()
+    },
+
     takePhoneCall() {
-      context.state = "suspended"
+      context.isResumed = false
     },
   }
 
@@ -128,6 +161,7 @@
     settings = chosen
     while (!document.querySelector(".ball") || frameRequests.size === 0) await settle()
     await drawFrame()
+    if (!settings.device) await listener.wakeSpeaker()
     await steps(listener, settings)
   }
 
@@ -135,6 +169,24 @@
     await perform(chosen, steps)
     const runningAt = time => oscillators.filter(it => it.from <= time && time < it.to).length
     return { waves, mostAtOnce: Math.max(...oscillators.map(it => runningAt(it.from))) }
+  }
+
+  // Follows the page for some `seconds` after the steps' last press, and counts times from that. A
+  // sound comes with the time of the frame that played it, and where that frame drew the ball.
+  window.timeSounds = async (chosen, steps) => {
+    await perform(chosen, steps)
+    const ballDrawn = () => document.querySelector(".ball .body").cx.baseVal.value
+    const [sounds, firstBall] = [[], ballDrawn()]
+    let firstMove = null
+    while (now < pressedAt + settings.seconds) {
+      await listener.wait(1 / settings.frameRate)
+      const [drawnAt, ball] = [now - pressedAt, ballDrawn()]
+      if (ball !== firstBall) firstMove ??= drawnAt
+      for (const { from } of oscillators.slice(sounds.length)) {
+        sounds.push({ heardAt: context.startsAt + from - pressedAt, drawnAt, ball })
+      }
+    }
+    return { sounds, firstMove }
   }
 
   // Returns the samples of the left and right channels.
