@@ -102,6 +102,8 @@ pub data FakeSpeaker {}
 pub FakeSpeaker is Speaker {
   fn wake(self) {}
 
+  fn is_ready(self) -> Bool { true }
+
   fn play(self, _sound: Sound) {}
 }
 

@@ -11,5 +11,8 @@ pub data Sound { voice: Voice, volume: F64, pan: F64, seconds_late: F64 }
 pub port Speaker {
   // Call this from a click or a key press, since a browser allows no sound before one.
   wake()
+
+  // Whether a sound that's played now would be heard on time.
+  is_ready() -> Bool
   play(sound: Sound)
 }

@@ -102,7 +102,7 @@ pub fn clear() {
 }
 
 fn begin() {
-  Speaker.wake()
+  wake_speaker()
   @demo = none
   @is_paused = false
 }
@@ -110,17 +110,41 @@ fn begin() {
 pub fn next_tempo() { @tempo = Tempo.all[(Int(@tempo) + 1) % Tempo.all.size] }
 
 pub fn toggle_pause() {
-  Speaker.wake()
+  wake_speaker()
   @is_paused = not @is_paused
 }
 
 pub fn toggle_mute() {
-  Speaker.wake()
+  wake_speaker()
   @is_muted = not @is_muted
 }
 
+// With the frames that follow it, this makes a visit's first sound up to half a second late.
+const longest_wait = 450ms
+
+var is_speaker_woken = false
+
+fn wake_speaker() {
+  if not @is_speaker_woken and not Speaker.is_ready() { wait_for_speaker() }
+  @is_speaker_woken = true
+  Speaker.wake()
+}
+
+// The stair stands still while the speaker is first set up. If it made up that time, the notes that
+// were due would all come at once. If the browser gives no sound, it goes on in silence.
+action wait_for_speaker() {
+  skip if running
+
+  deadline = Clock.monotonic() + longest_wait
+  loop {
+    // At least one frame has to pass, since the next may bear a time from before the setting up.
+    _ = await Window.next_frame()
+    if Speaker.is_ready() or Clock.monotonic() >= deadline { return }
+  }
+}
+
 task animate {
-  run while not @is_paused
+  run while not @is_paused and not wait_for_speaker.running
 
   var last_frame = await Window.next_frame()
   loop {

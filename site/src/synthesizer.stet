@@ -32,12 +32,19 @@ pub data Synthesizer {}
 pub Synthesizer is Speaker {
   fn wake(self) { wake_studio() }
 
+  fn is_ready(self) -> Bool { is_clock_running() }
+
   fn play(self, sound: Sound) { play_in_studio(sound) }
 }
 
 fn wake_studio() {
   if @studio is none and window.supports("AudioContext") { @studio = build_studio() }
   if @studio is some(studio) { resume(studio.context) }
+}
+
+// A browser may call a context "running" before the device has started its clock.
+fn is_clock_running() -> Bool {
+  @studio is some(studio) and studio.context.state == :running and studio.context.current_time > 0.0
 }
 
 // A phone suspends its audio for a call, and doesn't always bring it back.
@@ -70,17 +77,22 @@ fn wave_of(context: AudioContext, note: Note) -> PeriodicWave {
   PeriodicWave(context, imag: harmonics, disable_normalization: true)
 }
 
-// Noise that dies away sounds like the echo of a stone room.
+// Noise that dies away sounds like the echo of a stone room. The first sound waits for this.
 fn stairwell_echo(context: AudioContext) -> AudioBuffer {
   length = (context.sample_rate * echo_seconds).to_int_clamped(1, 1_000_000)
   buffer = AudioBuffer(length: length, number_of_channels: 2, sample_rate: context.sample_rate)
-  var noise = random.new(1)
-  for channel in 0..2 {
-    samples =
-      List.filled_by(length, i => F32((noise.float() - 0.5) * (-7.0 * F64(i) / F64(length)).exp()))
-    buffer.copy_to_channel(Float32Array(samples), channel)
+  var noise = random.new(1), level = F32(1.0)
+  var left = List.filled(length, F32(0.0)), right = List.filled(length, F32(0.0))
+  decay = F32((-7.0 / F64(length)).exp())
+  for i in 0..length {
+    (to_left, to_right) = noise.float32_pair()
+    left[i] = (to_left - 0.5) * level
+    right[i] = (to_right - 0.5) * level
+    level *= decay
   }
 
+  buffer.copy_to_channel(Float32Array(left), 0)
+  buffer.copy_to_channel(Float32Array(right), 1)
   buffer
 }
 
@@ -88,7 +100,7 @@ fn play_in_studio(sound: Sound) {
   Studio { context, input, waves } = @studio else return
 
   // Sounds would pile up while the clock is stopped, and all come out at once.
-  if context.state != :running { return }
+  if not is_clock_running() { return }
 
   start = context.current_time + max(delay_seconds - sound.seconds_late, 0.0)
   oscillator = OscillatorNode(context)
