@@ -5,11 +5,17 @@ import { test } from "node:test"
 import { openSite } from "./support/chromium.mjs"
 import { firstClimb, linkTo } from "./support/pieces.mjs"
 
-// Runs in the page.
-function helpers() {
+const walk = firstClimb.parts[1]
+
+// Runs in the page, for a listener who has made one throw.
+function prepare(thrown) {
+  localStorage.setItem("notebook", JSON.stringify({ kept: [thrown], tried: [thrown] }))
+
   window.until = async condition => {
     while (!condition()) await new Promise(requestAnimationFrame)
   }
+
+  window.isStill = () => document.getAnimations().length === 0
 
   // Presses the buttons all at once, so that no time passes on the stair in between.
   window.press = async (...labels) => {
@@ -40,7 +46,7 @@ function helpers() {
 
 // The window is tall enough for the whole page.
 async function openLink(context, scheme, piece) {
-  const site = await openSite(process.env.SITE, `(${helpers})()`)
+  const site = await openSite(process.env.SITE, `(${prepare})(${JSON.stringify(walk.throw)})`)
   context.after(() => site.close())
   const window = { width: 1000, height: 2800, deviceScaleFactor: 1, mobile: false }
   await site.send("Emulation.setDeviceMetricsOverride", window)
@@ -95,4 +101,49 @@ for (const scheme of ["light", "dark"]) {
       assert.deepEqual(await lookFilled(site, ".cell"), [true, false, false, true], place)
     }
   })
+}
+
+// Every way in which the page says that something is on, chosen or current.
+const marked = `[aria-pressed="true"], [aria-current="true"], .plays, .lit`
+
+// Takes every mark off, and names each marked element that then looks much the same.
+async function hiddenMarks(site) {
+  const withMarks = await takePicture(site)
+  await site.evaluate(`
+    window.marks = [...document.querySelectorAll('${marked}')]
+    window.names = marks.map(it => it.ariaLabel ?? (it.textContent || it.className))
+    for (const element of marks) {
+      element.classList.remove("plays", "lit")
+      for (const name of ["aria-pressed", "aria-current"]) element.removeAttribute(name)
+    }
+    until(isStill)
+  `)
+  return site.evaluate(`(async () => {
+    const [on, off] = [${withMarks}, ${await takePicture(site)}]
+    return names.filter((_, at) => {
+      const [before, after] = [on, off].map(picture => luminances(picture, marks[at]))
+      return before.filter((it, i) => areDistinct(it, after[i])).length < before.length / 3
+    })
+  })()`)
+}
+
+const parts = ["soft", "medium", "loud"].map(loudness => ({ ...walk, loudness, bars: [1, 2] }))
+const air = { name: "Air", last_bar: 2, parts }
+
+// Besides the ball, a hint and two grids' bars, each of these marks so many things.
+const marksMade = { "Play Air": 1, "Play Walk": 1, "Try part 1": 8 }
+
+for (const scheme of ["light", "dark"]) {
+  for (const [control, made] of Object.entries(marksMade)) {
+    test(`in a ${scheme} scheme, on is plainly unlike off after ${control}`, async context => {
+      const site = await openLink(context, scheme, air)
+      await site.click("Keep")
+      await site.evaluate(`location.assign("${linkTo(air)}")`)
+      await site.evaluate(`until(() => document.querySelectorAll(".score").length === 2)`)
+      await site.evaluate(`press("Hint for Soar", "${control}")`)
+      await site.evaluate(`until(() => document.querySelectorAll('${marked}').length === ${14 + made})`)
+      await site.evaluate(`press("Pause").then(() => until(isStill))`)
+      assert.deepEqual(await hiddenMarks(site), [])
+    })
+  }
 }
