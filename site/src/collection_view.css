@@ -62,3 +62,11 @@ path { fill: none; stroke: currentColor; stroke-width: 1.8; stroke-linecap: roun
 .complete { color: var(--gold) }
 
 .start-over { justify-self: end }
+
+@media (forced-colors: active) {
+  .play[aria-pressed="true"], .missing button[aria-pressed="true"] {
+    border-color: Highlight;
+    background: Highlight;
+    color: HighlightText;
+  }
+}

@@ -43,3 +43,15 @@ button.cell:hover { border-color: white }
 .soft { --fill: 45% }
 .medium { --fill: 70% }
 .loud { --fill: 100% }
+
+/* Forced colors leave out any background that isn't one of the system's own. */
+@media (forced-colors: active) {
+  th[aria-current="true"] { forced-color-adjust: none; background: Highlight; color: HighlightText }
+  .current { background: Highlight }
+
+  .cell { border-color: CanvasText; background: Canvas }
+  .plays { background: CanvasText }
+
+  button.cell:hover { border-color: Highlight }
+  .cell:focus-visible { outline-color: CanvasText; outline-offset: 1px }
+}

@@ -44,3 +44,8 @@ p { grid-column: 1 / -1; margin: 0.15rem 0 0 }
   h2 { font-size: 1.05rem }
   .pips { font-size: 0.5rem }
 }
+
+@media (forced-colors: active) {
+  .pips span { transition: none }
+  .pips .lit { background: CanvasText }
+}
