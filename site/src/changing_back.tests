@@ -2,8 +2,8 @@
 import json
 import test_tabs { BrowserTab, css, wait }
 import ./driving {
-  FakeSpeaker, bars_of, first_climb_tune, listen, notes_heard, open_page_with, put_on_shelf,
-  saved_text, throws_shown,
+  FakeSpeaker, bars_of, first_climb_tune, listen, notes_heard, open_page, open_page_with,
+  put_on_shelf, saved_text, throws_shown,
 }
 import ./links { fragment_of }
 import ./pieces { Bar, Written }
@@ -111,6 +111,26 @@ test "a shortened piece is played, saved and sent without its dropped bars" {
   expect notes_heard() == "D E G A B" and saved_text(tab, "First climb") == json.encode(shortened)
   tab.click("Copy link")
   expect tab.copied()?.ends_with("#{fragment_of(shortened)}") == true
+}
+
+test "another tab's edit forgets what could have come back, even if it's undone there" {
+  (first, second) = (open_first_climb(), open_page())
+  first.type("Gait of part 1", "Walk")
+  enter_bars(first, 1)
+  second.click("Edit First climb")
+  expect gaits_offered(second, 1) == ["Walk"]
+  for note in ["D", "C"] { second.type("Note of part 1", note) }
+  enter_bars(first, 2)
+  expect gaits_offered(first, 1) == ["Walk"] and bars_played(first) == [[1], []]
+}
+
+test "a part's earlier gait outlasts starting over, though its throw is then hidden" {
+  tab = open_first_climb(found: [wood_walk, wood_canter])
+  tab.type("Gait of part 2", "Canter")
+  for control in ["Start over…", "Erase"] { tab.click(control) }
+  tab.type("Gait of part 2", "Walk")
+  expect saved_text(tab, "First climb") == json.encode(first_climb())
+  expect throws_shown(tab) == ["not found yet", "not found yet"]
 }
 
 const tiptoe = Throw { ball: :wood, push: 1, lift: 13 }
