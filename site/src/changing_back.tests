@@ -1,10 +1,10 @@
 // What an open piece remembers, so that a slip of a key can be taken back.
 import json
 import test_tabs { BrowserTab, css, wait }
-import ./driving {
-  FakeSpeaker, bars_of, first_climb_tune, listen, notes_heard, open_page, open_page_with,
-  put_on_shelf, saved_text, throws_shown,
-}
+import ./driving/composing { bars_of, throws_shown }
+import ./driving/listening { FakeSpeaker, first_climb_tune, listen, notes_heard }
+import ./driving/opening { open_page, open_page_with }
+import ./driving/saving { put_on_shelf, saved_text }
 import ./links { fragment_of }
 import ./pieces { Bar, Written }
 import ./samples {

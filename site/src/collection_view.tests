@@ -1,6 +1,9 @@
 import test_tabs { css, wait }
 import ./collection { Collection }
-import ./driving { FakeSpeaker, make_throw, notebook_text, open_page, open_page_with, readout }
+import ./driving/listening { FakeSpeaker }
+import ./driving/opening { open_page, open_page_with }
+import ./driving/saving { notebook_text }
+import ./driving/throwing { make_throw, readout }
 import ./samples { canter, other_canter, trip, walk }
 import ./speaker { Speaker }
 import ./throws { Throw, all_throws }

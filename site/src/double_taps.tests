@@ -1,7 +1,9 @@
 // Double taps on a part's ×, which need a real layout and so run in Chromium.
 import json
 import test_tabs { BrowserTab, css, open_blank_tab, wait }
-import ./driving { FakeSpeaker, listed, notebook_text, put_on_shelf, saved_text }
+import ./driving/composing { listed }
+import ./driving/listening { FakeSpeaker }
+import ./driving/saving { notebook_text, put_on_shelf, saved_text }
 import ./pieces { Piece }
 import ./samples { Sketch, compose, first_climb, wood_walk }
 import ./speaker { Speaker }

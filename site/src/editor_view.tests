@@ -1,5 +1,8 @@
 import test_tabs { css }
-import ./driving { FakeSpeaker, begin_piece, listed, open_page, open_page_with, readout }
+import ./driving/composing { begin_piece, listed }
+import ./driving/listening { FakeSpeaker }
+import ./driving/opening { open_page, open_page_with }
+import ./driving/throwing { readout }
 import ./samples { canter }
 import ./speaker { Speaker }
 

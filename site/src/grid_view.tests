@@ -1,5 +1,8 @@
 import test_tabs { BrowserTab, css }
-import ./driving { FakeSpeaker, bars_of, open_page, put_on_shelf }
+import ./driving/composing { bars_of }
+import ./driving/listening { FakeSpeaker }
+import ./driving/opening { open_page }
+import ./driving/saving { put_on_shelf }
 import ./samples { first_climb }
 import ./speaker { Speaker }
 

@@ -1,5 +1,7 @@
 import test_tabs { css, role, wait }
-import ./driving { FakeSpeaker, open_page, readout }
+import ./driving/listening { FakeSpeaker }
+import ./driving/opening { open_page }
+import ./driving/throwing { readout }
 import ./speaker { Speaker }
 
 with test_tabs, Speaker = FakeSpeaker {}

@@ -1,10 +1,11 @@
 import codec
 import json
 import test_tabs { BrowserTab, css, open_tab, role, wait }
-import ./driving {
-  FakeSpeaker, compose_first_climb, first_climb_tune, listed, listen, make_throw, notes_heard,
-  open_page, open_page_after, open_page_with, put_on_shelf, saved_collection, throws_shown,
-}
+import ./driving/composing { compose_first_climb, listed, throws_shown }
+import ./driving/listening { FakeSpeaker, first_climb_tune, listen, notes_heard }
+import ./driving/opening { open_page, open_page_after, open_page_with }
+import ./driving/saving { put_on_shelf, saved_collection }
+import ./driving/throwing { make_throw }
 import ./samples {
   Sketch, canter, compose, first_climb, largest_piece, walk, wood_canter, wood_walk,
 }

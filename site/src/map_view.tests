@@ -1,5 +1,7 @@
 import test_tabs { BrowserTab, css, wait }
-import ./driving { FakeSpeaker, open_page, open_page_with, readout }
+import ./driving/listening { FakeSpeaker }
+import ./driving/opening { open_page, open_page_with }
+import ./driving/throwing { readout }
 import ./samples { canter, trip }
 import ./speaker { Speaker }
 

@@ -1,8 +1,8 @@
 import test_tabs { BrowserTab, css, wait }
-import ./driving {
-  FakeSpeaker, hurry, make_throw, notebook_text, open_page, open_page_after, open_page_with,
-  saved_collection,
-}
+import ./driving/listening { FakeSpeaker }
+import ./driving/opening { open_page, open_page_after, open_page_with }
+import ./driving/saving { notebook_text, saved_collection }
+import ./driving/throwing { hurry, make_throw }
 import ./samples { canter, other_canter, trip, walk }
 import ./speaker { Speaker }
 import ./throws { all_throws }

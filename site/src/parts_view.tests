@@ -1,9 +1,9 @@
 import json
 import test_tabs { BrowserTab, css }
-import ./driving {
-  FakeSpeaker, begin_piece, compose_first_climb, open_page, open_page_with, put_on_shelf,
-  throws_shown,
-}
+import ./driving/composing { begin_piece, compose_first_climb, throws_shown }
+import ./driving/listening { FakeSpeaker }
+import ./driving/opening { open_page, open_page_with }
+import ./driving/saving { put_on_shelf }
 import ./samples { canter, first_climb, wood_canter, wood_walk }
 import ./speaker { Speaker }
 

@@ -1,5 +1,7 @@
 import test_tabs { css, open_blank_tab, wait }
-import ./driving { FakeSpeaker, make_throw, open_page, readout, sounds_heard }
+import ./driving/listening { FakeSpeaker, sounds_heard }
+import ./driving/opening { open_page }
+import ./driving/throwing { make_throw, readout }
 import ./samples { canter, walk }
 import ./speaker { Speaker }
 

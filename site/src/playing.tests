@@ -1,9 +1,10 @@
 // Pieces on the stage.
 import test_tabs { BrowserTab, css, wait }
-import ./driving {
-  FakeSpeaker, compose_first_climb, first_climb_tune, listed, listen, make_throw, notes_heard,
-  open_page, open_page_with, put_on_shelf, readout, sounds_heard, throws_shown,
-}
+import ./driving/composing { compose_first_climb, listed, throws_shown }
+import ./driving/listening { FakeSpeaker, first_climb_tune, listen, notes_heard, sounds_heard }
+import ./driving/opening { open_page, open_page_with }
+import ./driving/saving { put_on_shelf }
+import ./driving/throwing { make_throw, readout }
 import ./samples { Sketch, canter, compose, first_climb, wood_canter, wood_walk }
 import ./speaker { Speaker }
 import ./throws { Throw }

@@ -1,5 +1,7 @@
 import test_tabs { css, wait }
-import ./driving { FakeSpeaker, make_throw, open_page, readout }
+import ./driving/listening { FakeSpeaker }
+import ./driving/opening { open_page }
+import ./driving/throwing { make_throw, readout }
 import ./samples { canter, trip }
 import ./speaker { Speaker }
 import ./throws { Throw }

@@ -1,6 +1,9 @@
 import json
 import test_tabs { css, role, wait }
-import ./driving { FakeSpeaker, begin_piece, listed, open_page, put_on_shelf }
+import ./driving/composing { begin_piece, listed }
+import ./driving/listening { FakeSpeaker }
+import ./driving/opening { open_page }
+import ./driving/saving { put_on_shelf }
 import ./samples { first_climb }
 import ./speaker { Speaker }
 

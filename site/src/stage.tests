@@ -1,8 +1,8 @@
 import test_tabs { css, wait }
 import ./collection { Collection }
-import ./driving {
-  FakeSpeaker, make_throw, open_page, open_page_with, readout, semitones_climbed, sounds_heard,
-}
+import ./driving/listening { FakeSpeaker, semitones_climbed, sounds_heard }
+import ./driving/opening { open_page, open_page_with }
+import ./driving/throwing { make_throw, readout }
 import ./samples { canter, trip, walk, walk_landings }
 import ./throws { Ball, all_throws }
 import ./tones { note_name }

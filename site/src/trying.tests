@@ -2,11 +2,13 @@
 import json
 import test_tabs { BrowserTab, css, wait }
 import ./aim { opening_throw }
-import ./driving {
-  FakeSpeaker, compose_first_climb, first_climb_tune, listen, make_throw, open_page_after,
-  open_page_with, put_on_shelf, readout, semitones_climbed, sounds_heard, hurry, listed, open_page,
-  saved_collection, throws_shown,
+import ./driving/composing { compose_first_climb, listed, throws_shown }
+import ./driving/listening {
+  FakeSpeaker, first_climb_tune, listen, semitones_climbed, sounds_heard,
 }
+import ./driving/opening { open_page, open_page_after, open_page_with }
+import ./driving/saving { put_on_shelf, saved_collection }
+import ./driving/throwing { hurry, make_throw, readout }
 import ./links { fragment_of }
 import ./pieces { Piece }
 import ./samples { canter, first_climb, largest_piece, wood_canter, wood_walk }
