@@ -1,26 +1,18 @@
 // What an open piece remembers, so that a slip of a key can be taken back.
 import json
 import test_tabs { BrowserTab, css, wait }
-import ./driving/composing { bars_of, throws_shown }
+import ./driving/composing { bars_of, edit_first_climb, enter_bars, open_in_editor, throws_shown }
 import ./driving/listening { FakeSpeaker, first_climb_tune, listen, notes_heard }
-import ./driving/opening { open_page, open_page_with }
+import ./driving/opening { link_to, open_page, open_page_with }
 import ./driving/saving { put_on_shelf, saved_text }
-import ./links { fragment_of }
 import ./pieces { Bar, Written }
 import ./samples {
-  Sketch, canter, compose, first_climb, largest_piece, walk, wood_canter, wood_walk,
+  Sketch, canter, compose, first_climb, largest_piece, tiptoe, walk, wood_canter, wood_walk,
 }
 import ./speaker { Speaker }
 import ./throws { Throw }
 
 with test_tabs, Speaker = FakeSpeaker {}
-
-fn open_first_climb(found: List<Throw> = [wood_walk]) -> BrowserTab {
-  tab = open_page_with(found)
-  put_on_shelf(tab, first_climb())
-  tab.click("Edit First climb")
-  tab
-}
 
 fn gaits_offered(tab: BrowserTab, part: Int) -> List<Text> {
   tab.texts(css("#gait-{part - 1} option"))
@@ -33,14 +25,14 @@ fn remove_part(tab: BrowserTab, part: Int) {
 }
 
 test "Up and then Down gives back a gait that's missing, and only to its own part" {
-  tab = open_first_climb()
+  tab = edit_first_climb([wood_walk])
   tab.press_in("Gait of part 1", "up")
   expect tab.value("Gait of part 1") == "walk" and gaits_offered(tab, 2) == ["Walk"]
   tab.press("down")
   expect tab.value("Gait of part 1") == "canter" and gaits_offered(tab, 2) == ["Walk"]
   expect throws_shown(tab) == ["not found yet", wood_walk.label()]
   tab.click("Copy link")
-  expect tab.copied()?.ends_with("#{fragment_of(first_climb())}") == true
+  expect tab.copied()?.ends_with(link_to(first_climb())) == true
   expect tab.texts(css(".finds h3")) == ["Walk 2"]
 
   tab.type("Gait of part 1", "Walk")
@@ -50,16 +42,11 @@ test "Up and then Down gives back a gait that's missing, and only to its own par
 }
 
 test "Up and then Down gives back the sender's throw, and another part gets the listener's" {
-  tab = open_first_climb(found: [wood_walk, wood_canter])
+  tab = edit_first_climb([wood_walk, wood_canter])
   for key in ["up", "down"] { tab.press_in("Gait of part 1", key) }
   expect saved_text(tab, "First climb") == json.encode(first_climb())
   tab.type("Gait of part 2", "Canter")
   expect throws_shown(tab) == [canter.label(), wood_canter.label()]
-}
-
-fn enter_bars(tab: BrowserTab, bars: Int) {
-  tab.type("Bars", "{bars}")
-  tab.press("enter")
 }
 
 fn bars_played(tab: BrowserTab) -> List<List<Int>> {
@@ -67,7 +54,7 @@ fn bars_played(tab: BrowserTab) -> List<List<Int>> {
 }
 
 test "Down and then Up in Bars gives back the bar, and other added bars are silent" {
-  tab = open_first_climb()
+  tab = edit_first_climb([wood_walk])
   for key in ["down", "up"] { tab.press_in("Bars", key) }
   expect listen(tab, "Play First climb") == first_climb_tune
   for bars in [1, 4] { enter_bars(tab, bars) }
@@ -81,7 +68,7 @@ test "Down and then Up in Bars gives back the bar, and other added bars are sile
 }
 
 test "a dropped bar comes back to the part that had it, though the parts have moved" {
-  tab = open_first_climb()
+  tab = edit_first_climb([wood_walk])
   enter_bars(tab, 1)
   remove_part(tab, 1)
   tab.click("Add a part")
@@ -93,14 +80,13 @@ test "a dropped bar comes back to the part that had it, though the parts have mo
 test "entering 3 for 32 costs nothing" {
   piece = largest_piece()
   tab = open_page_with([wood_walk])
-  put_on_shelf(tab, piece)
-  tab.click("Edit {piece.name}")
+  open_in_editor(tab, piece)
   for bars in [3, 32] { enter_bars(tab, bars) }
   expect saved_text(tab, piece.name) == json.encode(piece)
 }
 
 test "a shortened piece is played, saved and sent without its dropped bars" {
-  tab = open_first_climb()
+  tab = edit_first_climb([wood_walk])
   enter_bars(tab, 1)
   shortened = compose("First climb", 1, [
     Sketch { throw: canter, bars: [1] },
@@ -110,11 +96,11 @@ test "a shortened piece is played, saved and sent without its dropped bars" {
   _ = listen(tab, "Play First climb")
   expect notes_heard() == "D E G A B" and saved_text(tab, "First climb") == json.encode(shortened)
   tab.click("Copy link")
-  expect tab.copied()?.ends_with("#{fragment_of(shortened)}") == true
+  expect tab.copied()?.ends_with(link_to(shortened)) == true
 }
 
 test "another tab's edit forgets what could have come back, even if it's undone there" {
-  (first, second) = (open_first_climb(), open_page())
+  (first, second) = (edit_first_climb([wood_walk]), open_page())
   first.type("Gait of part 1", "Walk")
   enter_bars(first, 1)
   second.click("Edit First climb")
@@ -125,15 +111,13 @@ test "another tab's edit forgets what could have come back, even if it's undone 
 }
 
 test "a part's earlier gait outlasts starting over, though its throw is then hidden" {
-  tab = open_first_climb(found: [wood_walk, wood_canter])
+  tab = edit_first_climb([wood_walk, wood_canter])
   tab.type("Gait of part 2", "Canter")
   for control in ["Start over…", "Erase"] { tab.click(control) }
   tab.type("Gait of part 2", "Walk")
   expect saved_text(tab, "First climb") == json.encode(first_climb())
   expect throws_shown(tab) == ["not found yet", "not found yet"]
 }
-
-const tiptoe = Throw { ball: :wood, push: 1, lift: 13 }
 
 // In the order of a part's list. The sender and the listener have no throw in common.
 table Choice | label: Str | sent: Throw | found: Throw? {

@@ -2,7 +2,7 @@ import test_tabs { css, wait }
 import ./collection { Collection }
 import ./driving/listening { FakeSpeaker }
 import ./driving/opening { open_page, open_page_with }
-import ./driving/saving { notebook_text }
+import ./driving/saving { store_throws }
 import ./driving/throwing { make_throw, readout }
 import ./samples { canter, other_canter, trip, walk }
 import ./speaker { Speaker }
@@ -131,6 +131,6 @@ test "Play all is offered exactly when a collected gait isn't playing" {
   (playing, collected) = (choices[each(0..4)], choices[each(0..4)])
   tab = open_page_with(playing)
   tab.press("r")
-  tab.store(:local, "notebook", notebook_text(collected, collected))
+  store_throws(tab, collected)
   expect tab.is_enabled("Play all") == collected.any(throw => not playing.has(throw))
 }

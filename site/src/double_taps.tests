@@ -1,9 +1,9 @@
 // Double taps on a part's ×, which need a real layout and so run in Chromium.
 import json
 import test_tabs { BrowserTab, css, open_blank_tab, wait }
-import ./driving/composing { listed }
+import ./driving/composing { listed, open_in_editor }
 import ./driving/listening { FakeSpeaker }
-import ./driving/saving { notebook_text, put_on_shelf, saved_text }
+import ./driving/saving { put_on_shelf, saved_text, store_throws }
 import ./pieces { Piece }
 import ./samples { Sketch, compose, first_climb, wood_walk }
 import ./speaker { Speaker }
@@ -18,11 +18,10 @@ fn open_on_phone(piece: Piece, width: Int, height: Int) -> BrowserTab {
   tab = open_blank_tab()
   tab.add_touch_screen()
   tab.resize(width, height)
-  tab.store(:local, "notebook", notebook_text([wood_walk], [wood_walk]))
+  store_throws(tab, [wood_walk])
   tab.visit("/")
   tab.set_frame_rate(5)
-  put_on_shelf(tab, piece)
-  tab.click("Edit {piece.name}")
+  open_in_editor(tab, piece)
   tab
 }
 

@@ -1,5 +1,5 @@
 import test_tabs { css }
-import ./driving/composing { begin_piece, listed }
+import ./driving/composing { begin_piece, enter_bars_text, listed }
 import ./driving/listening { FakeSpeaker }
 import ./driving/opening { open_page, open_page_with }
 import ./driving/throwing { readout }
@@ -30,8 +30,7 @@ test "a name that's empty or too long is marked, and isn't saved" {
 test "a length outside 1 to 32 bars is marked, and isn't saved" {
   tab = open_page()
   begin_piece(tab, "Air", 32)
-  tab.type("Bars", each("0", "33", "", "1.5"))
-  tab.press("enter")
+  enter_bars_text(tab, each("0", "33", "", "1.5"))
   expect tab.texts(css("small.danger")) == ["1 to 32"]
   tab.focus("Name")
   expect tab.value("Bars") == "32" and listed(tab) == ["Air 32 bars, 0 parts"]

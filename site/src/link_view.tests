@@ -1,29 +1,18 @@
 import codec
 import json
-import test_tabs { BrowserTab, css, open_tab, role, wait }
+import test_tabs { css, role, wait }
 import ./driving/composing { compose_first_climb, listed, throws_shown }
 import ./driving/listening { FakeSpeaker, first_climb_tune, listen, notes_heard }
-import ./driving/opening { open_page, open_page_after, open_page_with }
-import ./driving/saving { put_on_shelf, saved_collection }
-import ./driving/throwing { make_throw }
-import ./samples {
-  Sketch, canter, compose, first_climb, largest_piece, walk, wood_canter, wood_walk,
-}
+import ./driving/opening { link_to, open_as_visitor, open_page, open_page_after, open_page_with }
+import ./driving/saving { put_on_shelf, saved_collection, saved_text }
+import ./driving/throwing { make_throw, set_tempo }
+import ./samples { Sketch, canter, compose, first_climb, largest_piece, walk, wood_canter }
 import ./speaker { Speaker }
 
 with test_tabs, Speaker = FakeSpeaker {}
 
-fn link_to(piece: Piece) -> Text { "/#{fragment_of(piece)}" }
-
-fn open_as_visitor(link: Str) -> BrowserTab {
-  tab = open_tab(link, browser: "visitor")
-  tab.set_frame_rate(5)
-  tab
-}
-
 test "a copied link plays the same in a browser that has found nothing, and saves nothing" {
-  composer = open_page_with([canter, wood_walk])
-  compose_first_climb(composer)
+  composer = compose_first_climb()
   composer.click("Copy link")
   link = composer.copied() else panic("the link was copied")
   expect link.starts_with("http") and link.ends_with(link_to(first_climb()))
@@ -88,7 +77,8 @@ test "nothing that's done with the largest piece changes the saved collection" {
   expect before.size == 3
   sounds_before = Speaker.play.calls.size
   tab.visit(link_to(largest_piece()))
-  for control in ["Tempo 1×", "Tempo 2×", "Play {largest_piece().name}"] { tab.click(control) }
+  set_tempo(tab, 4.0)
+  tab.click("Play {largest_piece().name}")
   wait(19s)
   expect Speaker.play.calls.size - sounds_before == 8 * 164
   for control in ["Keep", "Remove part 1"] { tab.click(control) }
@@ -139,7 +129,7 @@ test "a link that's cut short, breaks a limit or stumbles is refused, and the pa
   )
   expect tab.texts(css(".opened [role=alert]")) == ["This link isn't a playable piece."]
   expect not tab.is_visible("Keep") and listed(tab) == ["First climb 2 bars, 2 parts"]
-  expect tab.stored_file("pieces/First climb")?.text() == json.encode(first_climb())
+  expect saved_text(tab, "First climb") == json.encode(first_climb())
   make_throw(tab, walk)
   wait(6s)
   expect tab.texts(css("#collection-title")) == ["Collection 1 of 21"]

@@ -1,8 +1,8 @@
 import test_tabs { BrowserTab, css, wait }
 import ./driving/listening { FakeSpeaker }
 import ./driving/opening { open_page, open_page_after, open_page_with }
-import ./driving/saving { notebook_text, saved_collection }
-import ./driving/throwing { hurry, make_throw }
+import ./driving/saving { notebook_text, saved_collection, store_throws }
+import ./driving/throwing { make_throw, set_tempo }
 import ./samples { canter, other_canter, trip, walk }
 import ./speaker { Speaker }
 import ./throws { all_throws }
@@ -14,7 +14,7 @@ fn throws_on_cards(tab: BrowserTab) -> List<Text> { tab.texts(css(".finds .link"
 test "all 21 gaits can be found one after another, and each has its throw after a reload" {
   throws = Collection(all_throws()).finds.map(find => find.throw)
   tab = open_page()
-  hurry(tab)
+  set_tempo(tab, 4.0)
   for throw in throws { make_throw(tab, throw) }
   wait(15s)
   tab.reload()
@@ -106,7 +106,7 @@ test "a gait outlasts another tab's save in the same instant" {
   tab = open_page()
   make_throw(tab, walk)
   wait(6s)
-  tab.store(:local, "notebook", notebook_text([canter], [canter]))
+  store_throws(tab, [canter])
   expect throws_on_cards(tab) == [walk.label(), canter.label()]
 }
 
@@ -132,7 +132,7 @@ test "whichever saves are undone, every throw keeps its mark and every gait its 
   (mishap, first_undone) = (each(Mishap.crash, Mishap.other_tab, Mishap.full_storage), each(0..3))
   last_undone = each(first_undone..3)
   tab = open_page()
-  hurry(tab)
+  set_tempo(tab, 4.0)
 
   var stale: Text? = none
   for at, throw in [walk, canter, trip, other_canter] {
@@ -148,7 +148,7 @@ test "whichever saves are undone, every throw keeps its mark and every gait its 
       tab.store(:local, "notebook", stale, is_heard: mishap != :crash)
       if mishap == :crash {
         tab.reload()
-        hurry(tab)
+        set_tempo(tab, 4.0)
       }
     }
   }

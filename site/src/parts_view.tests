@@ -1,9 +1,9 @@
 import json
 import test_tabs { BrowserTab, css }
-import ./driving/composing { begin_piece, compose_first_climb, throws_shown }
+import ./driving/composing { begin_piece, compose_first_climb, edit_first_climb, throws_shown }
 import ./driving/listening { FakeSpeaker }
 import ./driving/opening { open_page, open_page_with }
-import ./driving/saving { put_on_shelf }
+import ./driving/saving { saved_text }
 import ./samples { canter, first_climb, wood_canter, wood_walk }
 import ./speaker { Speaker }
 
@@ -14,8 +14,7 @@ fn settings_of(tab: BrowserTab, part: Int) -> List<Text> {
 }
 
 test "parts are made from the collection, and can be changed after a reload" {
-  tab = open_page_with([canter, wood_walk])
-  compose_first_climb(tab)
+  tab = compose_first_climb()
   tab.reload()
   tab.click("Edit First climb")
   expect settings_of(tab, 1) == ["canter", "0", "loud"]
@@ -42,19 +41,15 @@ test "no part can be added before a gait is collected" {
 }
 
 test "a gait that's missing hides its throw and can't be given to another part" {
-  tab = open_page_with([wood_canter])
-  put_on_shelf(tab, first_climb())
-  tab.click("Edit First climb")
+  tab = edit_first_climb([wood_canter])
   expect throws_shown(tab) == [canter.label(), "not found yet"]
   expect tab.count(css("#gait-0 option")) == 1 and tab.count(css("#gait-1 option")) == 2
 }
 
 test "a part keeps its own throw through other edits, whatever has been collected" {
-  tab = open_page_with([wood_canter])
-  put_on_shelf(tab, first_climb())
-  tab.click("Edit First climb")
+  tab = edit_first_climb([wood_canter])
   tab.type("Loudness of part 1", "Medium")
   tab.type("Note of part 2", "B")
   expected = json.encode(first_climb()).replace(`"loud"`, `"medium"`).replace(":7", ":11")
-  expect tab.stored_file("pieces/First climb")?.text() == expected
+  expect saved_text(tab, "First climb") == expected
 }

@@ -1,7 +1,7 @@
 import test_tabs { css, open_blank_tab, wait }
 import ./driving/listening { FakeSpeaker, sounds_heard }
 import ./driving/opening { open_page }
-import ./driving/throwing { make_throw, readout }
+import ./driving/throwing { make_throw, readout, set_tempo }
 import ./samples { canter, walk }
 import ./speaker { Speaker }
 
@@ -9,8 +9,7 @@ with test_tabs, Speaker = FakeSpeaker {}
 
 test "four times the tempo gives the same gait in a quarter of the time" {
   tab = open_page()
-  tab.click("Tempo 1×")
-  tab.click("Tempo 2×")
+  set_tempo(tab, 4.0)
   make_throw(tab, canter)
   wait(2.8s)
   expect readout(tab)[0] == "Listening for a gait…"

@@ -1,26 +1,17 @@
 // Pieces on the stage.
-import test_tabs { BrowserTab, css, wait }
-import ./driving/composing { compose_first_climb, listed, throws_shown }
+import test_tabs { css, wait }
+import ./driving/composing { compose_first_climb, edit_first_climb, listed, throws_shown }
 import ./driving/listening { FakeSpeaker, first_climb_tune, listen, notes_heard, sounds_heard }
-import ./driving/opening { open_page, open_page_with }
+import ./driving/opening { open_page }
 import ./driving/saving { put_on_shelf }
-import ./driving/throwing { make_throw, readout }
-import ./samples { Sketch, canter, compose, first_climb, wood_canter, wood_walk }
+import ./driving/throwing { make_throw, readout, set_tempo, tempos }
+import ./samples { Sketch, canter, compose, tiptoe, wood_canter }
 import ./speaker { Speaker }
-import ./throws { Throw }
 
 with test_tabs, Speaker = FakeSpeaker {}
 
-fn open_first_climb() -> BrowserTab {
-  tab = open_page_with([canter])
-  put_on_shelf(tab, first_climb())
-  tab.click("Edit First climb")
-  tab
-}
-
 test "a piece plays once, as it was composed, and the same after a reload" {
-  tab = open_page_with([canter, wood_walk])
-  compose_first_climb(tab)
+  tab = compose_first_climb()
   expect listen(tab, "Play First climb") == first_climb_tune and Speaker.wake.calls.size == 1
   expect tab.count(css(".ball")) == 0
   tab.reload()
@@ -29,15 +20,15 @@ test "a piece plays once, as it was composed, and the same after a reload" {
 }
 
 test "the notes and beats are the same at every tempo, wherever the stair has turned to" {
-  tab = open_first_climb()
-  clicks = each(0..4)
-  for label in ["1×", "2×", "4×"][..clicks] { tab.click("Tempo {label}") }
+  tab = edit_first_climb([canter])
+  tempo = tempos[each(0..4)]
+  set_tempo(tab, tempo)
   wait(1400ms)
-  expect listen(tab, "Play First climb", tempo: [1.0, 2.0, 4.0, 0.5][clicks]) == first_climb_tune
+  expect listen(tab, "Play First climb", tempo: tempo) == first_climb_tune
 }
 
 test "the current bar is marked, and only its balls are seen" {
-  tab = open_first_climb()
+  tab = edit_first_climb([canter])
   tab.click("Play First climb")
   for bar in 1..=2 {
     wait(2s)
@@ -51,10 +42,13 @@ test "the current bar is marked, and only its balls are seen" {
 }
 
 test "a long grid scrolls to keep the current bar in view" {
-  tab = open_first_climb()
+  tab = edit_first_climb([canter])
   tab.resize(360, 740)
+
+  // Leaving the field enters the length too.
   tab.type("Bars", "32")
-  for control in ["Tempo 1×", "Tempo 2×", "Play First climb"] { tab.click(control) }
+  set_tempo(tab, 4.0)
+  tab.click("Play First climb")
   wait(6s)
   (grid, bar) =
     (tab.bounding_box(css(".score")), tab.bounding_box(css(".score [aria-current=true]")))
@@ -63,7 +57,7 @@ test "a long grid scrolls to keep the current bar in view" {
 }
 
 test "a piece waits while it's paused, and goes on unheard while it's muted" {
-  tab = open_first_climb()
+  tab = edit_first_climb([canter])
   tab.click("Play First climb")
   tab.click("Pause")
   wait(10s)
@@ -77,7 +71,7 @@ test "a piece waits while it's paused, and goes on unheard while it's muted" {
 }
 
 test "an edit is heard at the next play" {
-  tab = open_first_climb()
+  tab = edit_first_climb([canter])
   tab.click("Play First climb")
   tab.click("Part 2, bar 2")
   wait(5s)
@@ -87,14 +81,14 @@ test "an edit is heard at the next play" {
 }
 
 test "a piece ends a replay, or another piece" {
-  tab = open_first_climb()
+  tab = edit_first_climb([canter])
   put_on_shelf(tab, compose("Air", 1, [Sketch { throw: wood_canter, bars: [1] }]))
   tab.click(each("Play all", "Play Air"))
   expect listen(tab, "Play First climb") == first_climb_tune
 }
 
 test "a throw, a replay, either Stop or deleting it ends a piece" {
-  tab = open_first_climb()
+  tab = edit_first_climb([canter])
   tab.click("Play First climb")
   wait(1s)
   control = each(
@@ -117,8 +111,8 @@ test "a throw, a replay, either Stop or deleting it ends a piece" {
 }
 
 test "a ball that was thrown before a piece still gets its verdict" {
-  tab = open_first_climb()
-  make_throw(tab, Throw { ball: :wood, push: 1, lift: 13 })
+  tab = edit_first_climb([canter])
+  make_throw(tab, tiptoe)
   tab.click("Play First climb")
   wait(2s)
   expect tab.texts(css(".finds h3")) == ["Canter 2·2·3"]
@@ -140,8 +134,7 @@ test "the parts of the fullest bar are together no louder than one" {
 }
 
 test "starting over stops a piece and keeps it playable, as its question says" {
-  tab = open_page_with([canter, wood_walk])
-  compose_first_climb(tab)
+  tab = compose_first_climb()
   tab.click("Play First climb")
   tab.click("Start over…")
   expect tab.has_text(css("dialog"), "your pieces are all kept, and can still be played")

@@ -21,6 +21,9 @@ pub const trip = Throw { ball: :rubber, push: 18, lift: 20 }
 pub const wood_walk = Throw { ball: :wood, push: 12, lift: 29 }
 pub const wood_canter = Throw { ball: :wood, push: 21, lift: 26 }
 
+// Settles into 1, whose notes come soonest and closest together.
+pub const tiptoe = Throw { ball: :wood, push: 1, lift: 13 }
+
 pub data Sketch { throw: Throw, note: Note = 0, loudness: Loudness = :loud, bars: List<Int> }
 
 pub fn compose(name: Name, last_bar: Bar, sketches: [Sketch]) -> Piece {

@@ -3,7 +3,7 @@ import test_tabs { css, role, wait }
 import ./driving/composing { begin_piece, listed }
 import ./driving/listening { FakeSpeaker }
 import ./driving/opening { open_page }
-import ./driving/saving { put_on_shelf }
+import ./driving/saving { put_on_shelf, saved_text }
 import ./samples { first_climb }
 import ./speaker { Speaker }
 
@@ -42,7 +42,7 @@ test "a damaged piece costs no other, and is left as it is" {
   begin_piece(tab, "Air", 1)
   expect listed(tab).sorted() == ["Air 1 bar, 0 parts", "First climb 2 bars, 2 parts"]
   expect tab.is_visible("1 piece is too damaged to read.")
-  expect tab.stored_file("pieces/broken")?.text() == broken
+  expect saved_text(tab, "broken") == broken
 }
 
 test "an edit that can't be saved says so, and is saved with the next" {

@@ -2,33 +2,25 @@
 import json
 import test_tabs { BrowserTab, css, wait }
 import ./aim { opening_throw }
-import ./driving/composing { compose_first_climb, listed, throws_shown }
+import ./driving/composing {
+  compose_first_climb, edit_first_climb, listed, open_in_editor, throws_shown,
+}
 import ./driving/listening {
   FakeSpeaker, first_climb_tune, listen, semitones_climbed, sounds_heard,
 }
-import ./driving/opening { open_page, open_page_after, open_page_with }
-import ./driving/saving { put_on_shelf, saved_collection }
-import ./driving/throwing { hurry, make_throw, readout }
-import ./links { fragment_of }
+import ./driving/opening { link_to, open_page, open_page_after, open_page_with }
+import ./driving/saving { put_on_shelf, saved_collection, saved_text }
+import ./driving/throwing { make_throw, readout, set_tempo, tempos }
 import ./pieces { Piece }
-import ./samples { canter, first_climb, largest_piece, wood_canter, wood_walk }
+import ./samples { canter, first_climb, largest_piece, tiptoe, wood_canter, wood_walk }
 import ./speaker { Speaker }
 import ./throws { Throw }
 
 with test_tabs, Speaker = FakeSpeaker {}
 
-fn open_first_climb() -> BrowserTab {
-  tab = open_page_with([canter, wood_walk])
-  compose_first_climb(tab)
-  tab
-}
-
 // Opens the piece in the editor, or else by its link.
 fn show(tab: BrowserTab, piece: Piece, is_by_link: Bool) {
-  if is_by_link { return tab.visit("/#{fragment_of(piece)}") }
-
-  put_on_shelf(tab, piece)
-  tab.click("Edit {piece.name}")
+  if is_by_link { tab.visit(link_to(piece)) } else { open_in_editor(tab, piece) }
 }
 
 fn is_aimed_at(tab: BrowserTab, throw: Throw) -> Bool {
@@ -48,7 +40,7 @@ fn watch_canter(tab: BrowserTab) {
 }
 
 test "a part is thrown from the start, is named at its eighth round, and bounces on" {
-  tab = open_first_climb()
+  tab = compose_first_climb()
   tab.click("Glass")
   tab.click("Try part 1")
   expect is_aimed_at(tab, canter) and Speaker.wake.calls.size == 1
@@ -59,7 +51,7 @@ test "a part is thrown from the start, is named at its eighth round, and bounces
 }
 
 test "a soft part is as loud as a throw, even if it has no bars" {
-  tab = open_first_climb()
+  tab = compose_first_climb()
   if each(false, true) { tab.click("Part 2, bar 2") }
   tab.click("Try part 2")
   expect is_aimed_at(tab, wood_walk)
@@ -72,12 +64,10 @@ test "a soft part is as loud as a throw, even if it has no bars" {
 }
 
 test "a try sounds just like the link on its card, at every tempo, whatever the part's note" {
-  clicks = each(0..4)
+  tempo = tempos[each(0..4)]
   heard = ["Try part 2", wood_walk.label()].map(control => {
-    tab = open_page_with([canter, wood_walk])
-    put_on_shelf(tab, first_climb())
-    tab.click("Edit First climb")
-    for label in ["1×", "2×", "4×"][..clicks] { tab.click("Tempo {label}") }
+    tab = edit_first_climb([canter, wood_walk])
+    set_tempo(tab, tempo)
     wait(1400ms)
     tune = listen(tab, control)
     tab.close()
@@ -88,7 +78,7 @@ test "a try sounds just like the link on its card, at every tempo, whatever the 
 }
 
 test "a try ends a piece, which stays open and plays as it did before" {
-  tab = open_first_climb()
+  tab = compose_first_climb()
   tab.click("Play First climb")
   wait(1s)
   tab.click("Try part 1")
@@ -104,8 +94,8 @@ test "a try ends a piece, which stays open and plays as it did before" {
 }
 
 test "a ball that was thrown before a try still gets its verdict" {
-  tab = open_first_climb()
-  make_throw(tab, Throw { ball: :wood, push: 1, lift: 13 })
+  tab = compose_first_climb()
+  make_throw(tab, tiptoe)
   tab.click("Try part 1")
   wait(2s)
   expect tab.texts(css(".finds h3")) == ["Walk 2", "Canter 2·2·3"]
@@ -115,7 +105,7 @@ test "a ball that was thrown before a try still gets its verdict" {
 }
 
 test "a try by keyboard ends a replay and a pause" {
-  tab = open_first_climb()
+  tab = compose_first_climb()
   tab.click("Play all")
   tab.click("Pause")
   tab.press_in("Remove part 2", "tab")
@@ -126,7 +116,7 @@ test "a try by keyboard ends a replay and a pause" {
 }
 
 test "a try goes on unheard while it's muted" {
-  tab = open_first_climb()
+  tab = compose_first_climb()
   tab.click("Mute")
   tab.click("Try part 2")
   wait(4s)
@@ -177,7 +167,7 @@ test "a tried ball that's left behind carries on, and still collects nothing" {
 }
 
 test "a try follows an edit of the parts" {
-  tab = open_first_climb()
+  tab = compose_first_climb()
   if each(false, true) { tab.click("Remove part 1") } else { tab.type("Gait of part 1", "Walk") }
   tab.click("Try part 1")
   wait(4s)
@@ -188,11 +178,11 @@ test "trying every part of the largest piece, over and over, changes nothing tha
   piece = largest_piece()
   tab = open_page()
   show(tab, piece, false)
-  hurry(tab)
+  set_tempo(tab, 4.0)
   for turn in 0..48 { tab.click("Try part {turn % 8 + 1}") }
   wait(4s)
   expect readout(tab)[0] == "Canter: short, short, long" and tab.count(css(".ball")) == 1
-  expect tab.stored_file("pieces/{piece.name}")?.text() == json.encode(piece)
+  expect saved_text(tab, piece.name) == json.encode(piece)
   expect listed(tab).size == 1 and saved_collection(tab, [canter]).is_empty()
 }
 

@@ -10,6 +10,11 @@ pub fn notebook_text(kept: List<Throw>, tried: List<Throw>) -> Text {
   json.fill(`{"kept":?,"tried":?}`, kept, tried)
 }
 
+// As if another tab had made these throws, and no others.
+pub fn store_throws(tab: BrowserTab, throws: List<Throw>) {
+  tab.store(:local, "notebook", notebook_text(throws, throws))
+}
+
 // The saved notes, and then the spares that there are for these throws and their gaits.
 pub fn saved_collection(tab: BrowserTab, throws: List<Throw>) -> List<Text> {
   gaits = throws.filter_map(throw => Trial(throw).gait())

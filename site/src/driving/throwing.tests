@@ -1,4 +1,4 @@
-// Throwing a ball, and following it.
+// Throwing a ball, and following it at some tempo.
 import test_tabs { BrowserTab, css }
 import ../throws { Throw }
 
@@ -9,9 +9,13 @@ pub fn make_throw(tab: BrowserTab, throw: Throw) {
   tab.click("Throw")
 }
 
-pub fn hurry(tab: BrowserTab) {
-  tab.click("Tempo 1×")
-  tab.click("Tempo 2×")
+// In the order that the button goes through them.
+pub const tempos = [1.0, 2.0, 4.0, 0.5]
+
+// The page has to be at 1×, as it is when it opens.
+pub fn set_tempo(tab: BrowserTab, tempo: F64) {
+  clicks = tempos.find(tempo) else panic("the page has no such tempo")
+  for label in ["1×", "2×", "4×"][..clicks] { tab.click("Tempo {label}") }
 }
 
 pub fn readout(tab: BrowserTab) -> List<Text> { tab.texts(css(".readout h2, .readout p")) }
