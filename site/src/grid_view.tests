@@ -1,6 +1,8 @@
 import test_tabs { css }
 import ./driving/composing { bars_of, edit_first_climb, enter_bars }
 import ./driving/listening { FakeSpeaker }
+import ./driving/opening { open_page_with }
+import ./samples { canter, tiptoe, wood_walk }
 import ./speaker { Speaker }
 
 with test_tabs, Speaker = FakeSpeaker {}
@@ -31,6 +33,16 @@ test "the grid is one stop for Tab, and the arrows move in it" {
   enter_bars(tab, 1)
   tab.press("tab")
   expect tab.is_focused("Part 1, bar 1")
+}
+
+test "End and Home move along a part's row, and change no bar" {
+  tab = open_page_with([canter, wood_walk, tiptoe])
+  for control in ["New piece", "Add a part", "Add a part"] { tab.click(control) }
+  tab.press_in("Part 2, bar 2", "end")
+  expect tab.is_focused("Part 2, bar 4")
+  tab.press("home")
+  expect tab.is_focused("Part 2, bar 1")
+  expect bars_of(tab, 1) == [1, 2, 3, 4] and bars_of(tab, 2) == [1, 2, 3, 4]
 }
 
 test "on a phone, the longest grid scrolls by itself, and its cells can be tapped" {

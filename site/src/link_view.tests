@@ -6,7 +6,9 @@ import ./driving/listening { FakeSpeaker, first_climb_tune, listen, notes_heard 
 import ./driving/opening { link_to, open_as_visitor, open_page, open_page_after, open_page_with }
 import ./driving/saving { put_on_shelf, saved_collection, saved_text }
 import ./driving/throwing { make_throw, set_tempo }
-import ./samples { Sketch, canter, compose, first_climb, largest_piece, walk, wood_canter }
+import ./samples {
+  Sketch, canter, compose, first_climb, largest_piece, walk, wood_canter, wood_walk,
+}
 import ./speaker { Speaker }
 
 with test_tabs, Speaker = FakeSpeaker {}
@@ -16,6 +18,7 @@ test "a copied link plays the same in a browser that has found nothing, and save
   composer.click("Copy link")
   link = composer.copied() else panic("the link was copied")
   expect link.starts_with("http") and link.ends_with(link_to(first_climb()))
+  expect composer.is_visible("Link copied")
 
   tab = open_as_visitor(link_to(first_climb()))
   expect tab.texts(css(".opened h2, .opened li")) == [
@@ -30,6 +33,40 @@ test "a copied link plays the same in a browser that has found nothing, and save
   tab.reload()
   expect tab.count(css(".opened")) == 0 and listed(tab).is_empty()
   expect tab.stored_keys(:local).is_empty()
+}
+
+test "closing a link stops its piece, and leaves nothing of it" {
+  tab = open_as_visitor(link_to(first_climb()))
+  tab.set_frame_rate(20)
+  wait(400ms)
+  tab.click("Play First climb")
+  wait(1100ms)
+  expect notes_heard() == "D E" and tab.address().contains("#piece=")
+  tab.click("Close the link")
+  expect tab.count(css(".ball")) == 0
+  wait(5s)
+  expect notes_heard() == "D E" and not tab.address().contains("#piece=") and listed(tab).is_empty()
+}
+
+test "a part that enters late, and again in the last bar, is heard there and nowhere else" {
+  tab = open_as_visitor(link_to(compose("Late", 32, [
+    Sketch { throw: canter, note: 6, bars: [21, 32] },
+  ])))
+  set_tempo(tab, 4.0)
+  expect listen(tab, "Play Late", tempo: 4.0, bars: 34)
+    == "A♭ 242.30 1.0, B♭ 244.60 1.0, C♯ 246.76 1.0, E♭ 249.09 1.0, F 251.48 1.0, "
+      + "A♭ 374.30 1.0, B♭ 376.60 1.0, C♯ 378.76 1.0, E♭ 381.09 1.0, F 383.48 1.0"
+}
+
+test "keeping a piece plays none of its parts, and so finds none of their gaits" {
+  part = Sketch { throw: wood_walk, note: 7, loudness: :soft, bars: [2] }
+  tab = open_as_visitor(link_to(compose("Septet", 2, List.filled(7, part))))
+  tab.click("Keep")
+  wait(10s)
+  expect notes_heard() == "" and listed(tab) == ["Septet 2 bars, 7 parts"]
+  expect tab.texts(css("#collection-title")) == ["Collection 0 of 21"]
+  tab.click("Wood")
+  expect tab.count(css(".map .settled, .map .stumbled")) == 0
 }
 
 test "a piece that's kept is listed once, and adds nothing to the collection or the maps" {

@@ -1,10 +1,12 @@
 import json
 import test_tabs { BrowserTab, css }
-import ./driving/composing { begin_piece, compose_first_climb, edit_first_climb, throws_shown }
+import ./driving/composing {
+  bars_of, begin_piece, compose_first_climb, edit_first_climb, listed, throws_shown,
+}
 import ./driving/listening { FakeSpeaker }
 import ./driving/opening { open_page, open_page_with }
 import ./driving/saving { saved_text }
-import ./samples { canter, first_climb, wood_canter, wood_walk }
+import ./samples { canter, first_climb, tiptoe, wood_canter, wood_walk }
 import ./speaker { Speaker }
 
 with test_tabs, Speaker = FakeSpeaker {}
@@ -24,6 +26,14 @@ test "parts are made from the collection, and can be changed after a reload" {
   expect throws_shown(tab) == [canter.label(), canter.label()]
   tab.click("Remove part 1")
   expect settings_of(tab, 1) == ["canter", "7", "soft"] and tab.count(css(".parts li")) == 1
+}
+
+test "a new part has the first card's gait, on C and medium, in every bar" {
+  tab = open_page_with([canter, wood_walk, tiptoe])
+  for control in ["New piece", "Add a part"] { tab.click(control) }
+  expect listed(tab) == ["Untitled 4 bars, 1 part"]
+  expect settings_of(tab, 1) == ["tiptoe", "0", "medium"] and throws_shown(tab) == [tiptoe.label()]
+  expect bars_of(tab, 1) == [1, 2, 3, 4]
 }
 
 test "a piece takes eight parts and no more" {

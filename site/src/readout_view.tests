@@ -39,6 +39,19 @@ test "a stumble says what went wrong, and the next throw starts afresh" {
     == ["Tripped on a riser after 10 jumps", "That was a long run. Try a throw close by."]
 }
 
+test "a ball that stalls says so, with its one jump or its two, and only leaves a dot" {
+  tab = open_page()
+  for (lift, jumps) in [(2, "1 jump"), (11, "2 jumps")] {
+    make_throw(tab, Throw { ball: :wood, push: 1, lift })
+    wait(4s)
+    expect readout(tab)
+      == ["Stalled on one tread after {jumps}", "Most throws stumble. Try another."]
+  }
+
+  expect tab.count(css(".map .stumbled")) == 2 and tab.count(css(".map .settled")) == 0
+  expect tab.texts(css("#collection-title")) == ["Collection 0 of 21"]
+}
+
 test "after a long approach, the jumps that show are the eight repeats" {
   tab = open_page()
   make_throw(tab, Throw { ball: :rubber, push: 5, lift: 28 })

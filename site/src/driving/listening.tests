@@ -35,14 +35,14 @@ pub const first_climb_tune = "D 2.30 1.0, E 4.60 1.0, G 6.76 1.0, A 9.09 1.0, B 
 const beats_a_second = 1.5 * 3.5
 const beats_in_bar = 12
 
-// Clicks a control, and gives the note, beat and volume of each sound in the next three bars.
-pub fn listen(tab: BrowserTab, control: Str, tempo: F64 = 1.0) -> Text {
+// Clicks a control, and gives the note, beat and volume of each sound in the next few bars.
+pub fn listen(tab: BrowserTab, control: Str, tempo: F64 = 1.0, bars: Int = 3) -> Text {
   wait(400ms)
   earlier = sounds_heard().size
   tab.click(control)
 
   var heard = List<Text>(), seconds = 0.0
-  while beats_a_second * tempo * seconds < F64(3 * beats_in_bar) {
+  while beats_a_second * tempo * seconds < F64(bars * beats_in_bar) {
     wait(200ms)
     seconds += 0.2
     for sound in sounds_heard()[earlier + heard.size..] {
