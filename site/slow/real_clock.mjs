@@ -7,7 +7,7 @@ import assert from "node:assert/strict"
 import { test } from "node:test"
 import { setTimeout as sleep } from "node:timers/promises"
 import { openSite } from "../test/support/chromium.mjs"
-import { firstClimb, linkTo, tiptoe } from "../test/support/pieces.mjs"
+import { air, firstClimb, linkTo, loudPart, tiptoe } from "../test/support/samples.mjs"
 
 const visits = 5
 
@@ -54,9 +54,10 @@ async function playTwice({ piece, tempoClicks, isKept }) {
 
 const median = numbers => numbers.toSorted((a, b) => a - b)[numbers.length >> 1]
 
+const solo = air([loudPart(tiptoe)], 1)
 const hurried = { piece: firstClimb, tempoClicks: ["Tempo 1×", "Tempo 2×"], gaps: [109, 103, 111] }
 const cases = {
-  "Tiptoe at 1×, from its link": { piece: tiptoe, tempoClicks: [], gaps: [162, 185, 202] },
+  "Tiptoe at 1×, from its link": { piece: solo, tempoClicks: [], gaps: [162, 185, 202] },
   "First climb at 4×, from its link": hurried,
   "First climb at 4×, after a reload": { ...hurried, isKept: true },
 }

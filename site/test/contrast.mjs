@@ -3,25 +3,14 @@
 import assert from "node:assert/strict"
 import { test } from "node:test"
 import { openSite } from "./support/chromium.mjs"
-import { firstClimb, linkTo } from "./support/pieces.mjs"
-
-const walk = firstClimb.parts[1]
+import { sum } from "./support/recording.mjs"
+import { air, firstClimb, linkTo, woodWalk } from "./support/samples.mjs"
 
 // Runs in the page, for a listener who has made one throw.
 function prepare(thrown) {
   localStorage.setItem("notebook", JSON.stringify({ kept: [thrown], tried: [thrown] }))
 
-  window.until = async condition => {
-    while (!condition()) await new Promise(requestAnimationFrame)
-  }
-
   window.isStill = () => document.getAnimations().length === 0
-
-  // Presses the buttons all at once, so that no time passes on the stair in between.
-  window.press = async (...labels) => {
-    for (const label of labels) document.querySelector(`[aria-label="${label}"]`).click()
-    await new Promise(requestAnimationFrame)
-  }
 
   window.readPicture = async base64 => {
     const bytes = Uint8Array.from(atob(base64), it => it.charCodeAt(0))
@@ -46,7 +35,7 @@ function prepare(thrown) {
 
 // The window is tall enough for the whole page.
 async function openLink(context, scheme, piece) {
-  const site = await openSite(process.env.SITE, `(${prepare})(${JSON.stringify(walk.throw)})`)
+  const site = await openSite(process.env.SITE, `(${prepare})(${JSON.stringify(woodWalk)})`)
   context.after(() => site.close())
   const window = { width: 1000, height: 2800, deviceScaleFactor: 1, mobile: false }
   await site.send("Emulation.setDeviceMetricsOverride", window)
@@ -82,9 +71,9 @@ for (const scheme of ["light", "dark"]) {
     const site = await openLink(context, scheme, firstClimb)
     assert.deepEqual(await lookFilled(site, ".cell"), [true, false, false, true])
 
-    await site.evaluate(`press("Try part 2", "Pause")`)
+    await site.clickAtOnce("Try part 2", "Pause")
     assert.deepEqual(await lookFilled(site, ".pips span"), Array(8).fill(false))
-    await site.evaluate(`press("Resume")`)
+    await site.clickAtOnce("Resume")
 
     // No dot is still fading in by the time that the gait is named.
     const fading = await site.evaluate(`
@@ -94,7 +83,7 @@ for (const scheme of ["light", "dark"]) {
     assert.equal(fading, 0)
     assert.deepEqual(await lookFilled(site, ".pips span"), Array(8).fill(true))
 
-    await site.evaluate(`press("Play First climb", "Pause")`)
+    await site.clickAtOnce("Play First climb", "Pause")
     for (const place of ["the link", "the editor"]) {
       if (place === "the editor") await site.click("Keep")
       assert.deepEqual(await lookFilled(site, "thead th"), [false, true, false], place)
@@ -127,22 +116,29 @@ async function hiddenMarks(site) {
   })()`)
 }
 
-const parts = ["soft", "medium", "loud"].map(loudness => ({ ...walk, loudness, bars: [1, 2] }))
-const air = { name: "Air", last_bar: 2, parts }
+const loudnesses = ["soft", "medium", "loud"]
+const trio = air(loudnesses.map(loudness => ({ throw: woodWalk, note: 7, loudness })), 2)
 
-// Besides the ball, a hint and two grids' bars, each of these marks so many things.
-const marksMade = { "Play Air": 1, "Play Walk": 1, "Try part 1": 8 }
+// How many things of each kind are marked. The piece is open both as a link and in the editor.
+const marksThroughout = { ball: 1, hint: 1, bars: 2 * trio.parts.length * trio.last_bar }
+const marksMade = {
+  "Play Air": { currentBar: 1 },
+  "Play Walk": { playButton: 1 },
+  "Try part 1": { repeats: 8 },
+}
 
 for (const scheme of ["light", "dark"]) {
   for (const [control, made] of Object.entries(marksMade)) {
     test(`in a ${scheme} scheme, on is plainly unlike off after ${control}`, async context => {
-      const site = await openLink(context, scheme, air)
+      const site = await openLink(context, scheme, trio)
       await site.click("Keep")
-      await site.evaluate(`location.assign("${linkTo(air)}")`)
+      await site.evaluate(`location.assign("${linkTo(trio)}")`)
       await site.evaluate(`until(() => document.querySelectorAll(".score").length === 2)`)
-      await site.evaluate(`press("Hint for Soar", "${control}")`)
-      await site.evaluate(`until(() => document.querySelectorAll('${marked}').length === ${14 + made})`)
-      await site.evaluate(`press("Pause").then(() => until(isStill))`)
+      await site.clickAtOnce("Hint for Soar", control)
+      const count = sum(Object.values({ ...marksThroughout, ...made }))
+      await site.evaluate(`until(() => document.querySelectorAll('${marked}').length === ${count})`)
+      await site.clickAtOnce("Pause")
+      await site.evaluate("until(isStill)")
       assert.deepEqual(await hiddenMarks(site), [])
     })
   }

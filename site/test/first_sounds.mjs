@@ -5,7 +5,7 @@ import assert from "node:assert/strict"
 import { readFileSync } from "node:fs"
 import { after, test } from "node:test"
 import { openSite } from "./support/chromium.mjs"
-import { tiptoe } from "./support/pieces.mjs"
+import { air, linkTo, loudPart, tiptoe } from "./support/samples.mjs"
 import { sampleRate } from "./support/recording.mjs"
 
 const recorder = readFileSync(new URL("support/recorder.js", import.meta.url), "utf8")
@@ -14,28 +14,28 @@ after(() => site.close())
 
 // `steps` runs in the page, so it sees only a listener and the settings.
 async function timeSounds(chosen, steps) {
-  const { parts } = tiptoe
-  const settings = JSON.stringify({ sampleRate, frameRate: 40, seconds: 2, parts, ...chosen })
+  const link = linkTo(air([loudPart(tiptoe)]))
+  const settings = JSON.stringify({ sampleRate, frameRate: 40, seconds: 2, link, tiptoe, ...chosen })
   await site.visit()
   return site.evaluate(`timeSounds(${settings}, ${steps})`)
 }
 
 // Each way to make a first sound. Tiptoe's notes come soonest, and closest together.
 const openings = {
-  "a piece": async (listener, { tempo, parts }) => {
+  "a piece": async (listener, { tempo, link }) => {
     await listener.setTempo(tempo)
-    await listener.playPiece(parts)
+    await listener.playLink(link)
   },
 
-  "a try": async (listener, { tempo, parts }) => {
+  "a try": async (listener, { tempo, link }) => {
     await listener.setTempo(tempo)
-    await listener.openPiece(parts)
+    await listener.openLink(link)
     await listener.click("Try part 1")
   },
 
-  "a throw": async (listener, { tempo }) => {
+  "a throw": async (listener, { tempo, tiptoe }) => {
     await listener.setTempo(tempo)
-    await listener.throw("Wood", 1, 13)
+    await listener.throw("Wood", tiptoe.push, tiptoe.lift)
   },
 
   "a replay": async (listener, { tempo }) => {

@@ -5,6 +5,7 @@ import { readFileSync } from "node:fs"
 import { after, test } from "node:test"
 import { openSite } from "./support/chromium.mjs"
 import { sampleRate } from "./support/recording.mjs"
+import { air, linkTo, loudPart, tiptoe } from "./support/samples.mjs"
 
 const recorder = readFileSync(new URL("support/recorder.js", import.meta.url), "utf8")
 const site = await openSite(process.env.SITE, recorder)
@@ -33,6 +34,8 @@ test("all 21 gaits at twice the tempo are no more than a device can play", async
   })
 })
 
+const largestPiece = linkTo(air(Array(8).fill(loudPart(tiptoe))))
+
 // Each way to fill the stair, kept up for the whole time.
 const crowds = {
   "a replay of every gait": async (listener, { tempo, seconds }) => {
@@ -51,10 +54,9 @@ const crowds = {
     }
   },
 
-  "the largest piece": async (listener, { tempo, seconds }) => {
-    const tiptoe = { ball: "wood", push: 1, lift: 13 }
+  "the largest piece": async (listener, { tempo, seconds, largestPiece }) => {
     await listener.setTempo(tempo)
-    await listener.playPiece(Array(8).fill({ throw: tiptoe, note: 0, loudness: "loud" }))
+    await listener.playLink(largestPiece)
     await listener.wait(seconds)
   },
 
@@ -71,7 +73,7 @@ const crowds = {
 for (const [crowd, steps] of Object.entries(crowds)) {
   for (const [tempo, frameRate] of [["½×", 20], ["1×", 20], ["2×", 20], ["4×", 20], ["4×", 5]]) {
     test(`a device can play ${crowd}, at ${tempo} and ${frameRate} frames a second`, async () => {
-      await assertPlayable({ tempo, frameRate }, steps)
+      await assertPlayable({ tempo, frameRate, largestPiece }, steps)
     })
   }
 }

@@ -5,6 +5,7 @@ import { readFileSync } from "node:fs"
 import { after, test } from "node:test"
 import { openSite } from "./support/chromium.mjs"
 import { Recording, sampleRate, sum } from "./support/recording.mjs"
+import { air, canter, glassWalk, linkTo, loudPart, tiptoe } from "./support/samples.mjs"
 
 const recorder = readFileSync(new URL("support/recorder.js", import.meta.url), "utf8")
 const site = await openSite(process.env.SITE, recorder)
@@ -159,22 +160,19 @@ test("the oldest tones make room for new ones, so a full replay at speed has no 
 })
 
 function recordPiece(parts, tempo) {
-  return record({ parts, tempo, seconds: 3 }, async (listener, { parts, tempo }) => {
+  const link = linkTo(air(parts))
+  return record({ link, tempo, seconds: 3 }, async (listener, { link, tempo }) => {
     await listener.setTempo(tempo)
-    await listener.playPiece(parts)
+    await listener.playLink(link)
     await listener.wait(3)
   })
 }
-
-const tiptoe = { ball: "wood", push: 1, lift: 13 }
-const canter = { ball: "rubber", push: 15, lift: 20 }
-const glassWalk = { ball: "glass", push: 4, lift: 1 }
 
 // Parts in unison are the worst case, since their waves add up exactly.
 test("eight loud parts don't clip, in unison or in a chord", async () => {
   for (const thrown of [tiptoe, canter, glassWalk]) {
     for (const [tempo, step] of [["½×", 0], ["4×", 0], ["4×", 1]]) {
-      const part = (_, i) => ({ throw: thrown, note: i * step, loudness: "loud" })
+      const part = (_, i) => loudPart(thrown, i * step)
       const sound = await recordPiece(Array.from({ length: 8 }, part), tempo)
       assertWithin(0.1, sound.peak, 0.99)
     }

@@ -55,8 +55,20 @@ function connect(chromium) {
   return { messages, send }
 }
 
+// Runs in the page, and gives every script that's evaluated there these three helpers.
+function addHelpers() {
+  window.buttonLabeled = label =>
+    [...document.querySelectorAll("button")].find(it => (it.ariaLabel ?? it.textContent) === label)
+
+  window.nextFrame = () => new Promise(resolve => requestAnimationFrame(resolve))
+
+  window.until = async condition => {
+    while (!condition()) await nextFrame()
+  }
+}
+
 // The script `preamble` runs at each visit, before the page's own.
-export async function openSite(folder, preamble) {
+export async function openSite(folder, preamble = "") {
   const server = await serve(folder)
   const profile = await mkdtemp(join(tmpdir(), "stair-"))
   const chromium = launch(profile)
@@ -65,7 +77,9 @@ export async function openSite(folder, preamble) {
   const { targetId } = await send("Target.createTarget", { url: "about:blank" })
   const { sessionId } = await send("Target.attachToTarget", { targetId, flatten: true })
   await send("Page.enable", {}, sessionId)
-  await send("Page.addScriptToEvaluateOnNewDocument", { source: preamble }, sessionId)
+  for (const source of [`(${addHelpers})()`, preamble]) {
+    await send("Page.addScriptToEvaluateOnNewDocument", { source }, sessionId)
+  }
 
   return {
     send: (method, params) => send(method, params, sessionId),
@@ -87,9 +101,8 @@ export async function openSite(folder, preamble) {
     // Presses a button as a person would, which lets the page make sound.
     async click(label) {
       const { x, y } = await this.evaluate(`(async () => {
-        const find = () => [...document.querySelectorAll("button")]
-          .find(it => (it.ariaLabel ?? it.textContent) === ${JSON.stringify(label)})
-        while (!find()) await new Promise(requestAnimationFrame)
+        const find = () => buttonLabeled(${JSON.stringify(label)})
+        await until(find)
         find().scrollIntoView({ block: "center", behavior: "instant" })
         const box = find().getBoundingClientRect()
         return { x: box.x + box.width / 2, y: box.y + box.height / 2 }
@@ -97,6 +110,14 @@ export async function openSite(folder, preamble) {
       for (const type of ["mousePressed", "mouseReleased"]) {
         await this.send("Input.dispatchMouseEvent", { type, x, y, button: "left", clickCount: 1 })
       }
+    },
+
+    // Presses the buttons within one frame, so that no time passes on the stair in between.
+    async clickAtOnce(...labels) {
+      await this.evaluate(`
+        for (const label of ${JSON.stringify(labels)}) buttonLabeled(label).click()
+        nextFrame()
+      `)
     },
 
     async close() {

@@ -90,8 +90,7 @@
   const listener = {
     async click(label) {
       pressedAt = now
-      const buttons = [...document.querySelectorAll("button")]
-      buttons.find(it => (it.ariaLabel ?? it.textContent) === label).click()
+      buttonLabeled(label).click()
       await settle()
     },
 
@@ -129,18 +128,14 @@
       await settle()
     },
 
-    // Opens a link to a piece whose parts all play throughout.
-    async openPiece(parts) {
-      const bars = Array.from({ length: 32 }, (_, i) => i + 1)
-      const piece = { name: "Air", last_bar: 32, parts: parts.map(part => ({ ...part, bars })) }
-      const base64 = btoa(JSON.stringify(piece))
-      location.hash = "piece=" + base64.replaceAll("=", "").replaceAll("+", "-").replaceAll("/", "_")
+    async openLink(link) {
+      location.assign(link)
       while (!document.querySelector(".opened")) await settle()
     },
 
-    async playPiece(parts) {
-      await this.openPiece(parts)
-      await this.click("Play Air")
+    async playLink(link) {
+      await this.openLink(link)
+      await this.click(document.querySelector(".opened .play").ariaLabel)
     },
 
     // It takes two frames, though only a sample of the recording.
