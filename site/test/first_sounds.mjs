@@ -2,23 +2,30 @@
 // Compares a visit's first sounds, on devices that are slow to start, with those of a speaker that
 // was already awake.
 import assert from "node:assert/strict"
-import { readFileSync } from "node:fs"
-import { after, test } from "node:test"
-import { openSite } from "./support/chromium.mjs"
+import { test } from "node:test"
+import { openRecorder } from "./support/recorder.mjs"
 import { air, linkTo, loudPart, tiptoe } from "./support/samples.mjs"
-import { sampleRate } from "./support/recording.mjs"
 
-const recorder = readFileSync(new URL("support/recorder.js", import.meta.url), "utf8")
-const site = await openSite(process.env.SITE, recorder)
-after(() => site.close())
-
-// `steps` runs in the page, so it sees only a listener and the settings.
-async function timeSounds(chosen, steps) {
-  const link = linkTo(air([loudPart(tiptoe)]))
-  const settings = JSON.stringify({ sampleRate, frameRate: 40, seconds: 2, link, tiptoe, ...chosen })
-  await site.visit()
-  return site.evaluate(`timeSounds(${settings}, ${steps})`)
+// Runs in the page, and follows it for some `seconds` after the steps' last press, counting times
+// from that. A sound comes with the time of the frame that played it, and where that drew the ball.
+async function follow({ clock, audio, listener, settings }) {
+  const { pressedAt } = listener
+  const ballDrawn = () => document.querySelector(".ball .body").cx.baseVal.value
+  const [sounds, firstBall] = [[], ballDrawn()]
+  let firstMove = null
+  while (clock.now < pressedAt + settings.seconds) {
+    await listener.wait(1 / settings.frameRate)
+    const [drawnAt, ball] = [clock.now - pressedAt, ballDrawn()]
+    if (ball !== firstBall) firstMove ??= drawnAt
+    for (const { from } of audio.oscillators.slice(sounds.length)) {
+      sounds.push({ heardAt: audio.context.startsAt + from - pressedAt, drawnAt, ball })
+    }
+  }
+  return { sounds, firstMove }
 }
+
+const link = linkTo(air([loudPart(tiptoe)]))
+const timeSounds = await openRecorder({ frameRate: 40, seconds: 2, link, tiptoe }, follow)
 
 // Each way to make a first sound. Tiptoe's notes come soonest, and closest together.
 const openings = {

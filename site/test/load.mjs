@@ -1,24 +1,24 @@
 #!/usr/bin/env node
 // Plays the built page in Chromium, and counts how much it asks of the device's audio.
 import assert from "node:assert/strict"
-import { readFileSync } from "node:fs"
-import { after, test } from "node:test"
-import { openSite } from "./support/chromium.mjs"
-import { sampleRate } from "./support/recording.mjs"
+import { test } from "node:test"
+import { openRecorder } from "./support/recorder.mjs"
 import { air, linkTo, loudPart, tiptoe } from "./support/samples.mjs"
-
-const recorder = readFileSync(new URL("support/recorder.js", import.meta.url), "utf8")
-const site = await openSite(process.env.SITE, recorder)
-after(() => site.close())
 
 // A desktop kept up with about 170 tones at once, and not with twice that. A phone is slower.
 const mostAtOnce = 64
 
-// `steps` runs in the page, so it sees only a listener and the settings.
+// Runs in the page. Offline rendering takes as long as it needs, so what would overload a device is
+// counted.
+function countLoad({ audio: { oscillators, waves } }) {
+  const runningAt = time => oscillators.filter(it => it.from <= time && time < it.to).length
+  return { waves, mostAtOnce: Math.max(...oscillators.map(it => runningAt(it.from))) }
+}
+
+const loadOf = await openRecorder({ frameRate: 20, seconds: 4 }, countLoad)
+
 async function assertPlayable(chosen, steps) {
-  const settings = JSON.stringify({ sampleRate, frameRate: 20, seconds: 4, ...chosen })
-  await site.visit()
-  const load = await site.evaluate(`measureLoad(${settings}, ${steps})`)
+  const load = await loadOf(chosen, steps)
   assert.ok(1 <= load.mostAtOnce && load.mostAtOnce <= mostAtOnce, JSON.stringify(load))
 
   // A wave takes over half a megabyte, and there are only twelve notes.

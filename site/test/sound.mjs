@@ -1,22 +1,19 @@
 #!/usr/bin/env node
 // Plays the built page in Chromium, and listens to what comes out.
 import assert from "node:assert/strict"
-import { readFileSync } from "node:fs"
-import { after, test } from "node:test"
-import { openSite } from "./support/chromium.mjs"
-import { Recording, sampleRate, sum } from "./support/recording.mjs"
+import { test } from "node:test"
+import { openRecorder } from "./support/recorder.mjs"
+import { Recording, sum } from "./support/recording.mjs"
 import { air, canter, glassWalk, linkTo, loudPart, tiptoe } from "./support/samples.mjs"
 
-const recorder = readFileSync(new URL("support/recorder.js", import.meta.url), "utf8")
-const site = await openSite(process.env.SITE, recorder)
-after(() => site.close())
-
-// Records a first visit. `steps` runs in the page, so it sees only a listener and the settings.
-async function record(chosen, steps) {
-  const settings = JSON.stringify({ sampleRate, frameRate: 30, ...chosen })
-  await site.visit()
-  return new Recording(...(await site.evaluate(`record(${settings}, ${steps})`)))
+// Runs in the page, and returns the samples of the left and right channels.
+async function render({ audio }) {
+  const buffer = await audio.context.startRendering()
+  return [0, 1].map(channel => [...buffer.getChannelData(channel)])
 }
+
+const channelsOf = await openRecorder({ frameRate: 30 }, render)
+const record = async (chosen, steps) => new Recording(...(await channelsOf(chosen, steps)))
 
 function assertWithin(low, value, high) {
   assert.ok(low <= value && value <= high, `${value} isn't from ${low} to ${high}`)
