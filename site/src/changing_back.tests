@@ -6,7 +6,9 @@ import ./driving/listening { FakeSpeaker, first_climb_tune, listen, notes_heard 
 import ./driving/opening { link_to, open_page, open_page_with }
 import ./driving/saving { put_on_shelf, saved_text }
 import ./pieces { Bar, Written }
-import ./samples { Sketch, canter, compose, first_climb, largest_piece, tiptoe, walk, wood_canter, wood_walk }
+import ./samples {
+  Sketch, canter, compose, first_climb, largest_piece, tiptoe, walk, wood_canter, wood_walk,
+}
 import ./speaker { Speaker }
 import ./throws { Throw }
 

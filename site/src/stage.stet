@@ -4,13 +4,13 @@ import ./chorus { Chorus }
 import ./collection { Find }
 import ./flights { Flight, Touch }
 import ./hunt { Hunt }
+import ./mixing { earlier_volume, followed_volume, part_volume, replay_volume, sound_of }
 import ./notebook
 import ./performances { Performance }
 import ./pieces { Bar, Part, Piece }
-import ./speaker { Sound, Speaker }
+import ./speaker { Speaker }
 import ./stair { Stair }
 import ./throws { Throw }
-import ./tones { note_of }
 
 // `rate` is how many of the stair's seconds pass in one of the listener's.
 pub table Tempo | label: Str | rate: F64 {
@@ -163,39 +163,29 @@ fn advance(seconds: F64) {
   }
 
   touches = @chorus.advance(seconds)
-  ring(touches, share_of_volume(@chorus.members.size))
+  ring(touches, replay_volume(@chorus.members.size))
   advance_performance(seconds)
 
   news = @hunt.advance(seconds)
-  ring(news.other_touches, 0.3 * share_of_volume(@hunt.others_in_view().size))
-  ring(news.followed_touches, 1.0)
+  ring(news.other_touches, earlier_volume(@hunt.others_in_view().size))
+  ring(news.followed_touches, followed_volume)
   for throw in news.decided { notebook.record(throw) }
 }
 
 fn advance_performance(seconds: F64) {
   var current = @performance.take() else return
   for landing in current.advance(seconds) {
-    // Parts in unison add up exactly, so with a replayed ball's share, eight of them would clip.
-    share = 1.0 / F64(current.piece.most_at_once())
-    ring([current.touch_of(landing)], landing.loudness.volume * share)
+    ring([current.touch_of(landing)], part_volume(current.piece, landing.loudness))
   }
 
   if current.bar() is not none { @performance = current }
 }
 
-// However many balls there are, together they're about as loud as one.
-fn share_of_volume(balls: Int) -> F64 { 1.0 / F64(max(balls, 1)).sqrt() }
-
 fn ring(touches: [Touch], volume: F64) {
   for touch in touches {
     if not touch.is_stumble { @stair.strike(touch.tread) }
-    if @is_muted { continue }
-
-    Speaker.play(Sound {
-      voice: if touch.is_stumble { :thud } else { :tone(note_of(touch.tread), touch.ball) },
-      volume,
-      pan: 0.6 * @stair.camera.sideways(F64(touch.tread) + 0.5),
-      seconds_late: touch.seconds_ago / @tempo.rate,
-    })
+    if not @is_muted {
+      Speaker.play(sound_of(touch, volume, @stair.camera, @tempo.rate))
+    }
   }
 }

@@ -2,8 +2,12 @@
 import json
 import test_tabs { BrowserTab, css, wait }
 import ./aim { opening_throw }
-import ./driving/composing { compose_first_climb, edit_first_climb, listed, open_in_editor, throws_shown }
-import ./driving/listening { FakeSpeaker, first_climb_tune, listen, semitones_climbed, sounds_heard }
+import ./driving/composing {
+  compose_first_climb, edit_first_climb, listed, open_in_editor, throws_shown,
+}
+import ./driving/listening {
+  FakeSpeaker, first_climb_tune, listen, semitones_climbed, sounds_heard,
+}
 import ./driving/opening { link_to, open_page, open_page_after, open_page_with }
 import ./driving/saving { put_on_shelf, saved_collection, saved_text }
 import ./driving/throwing { make_throw, readout, set_tempo, tempos }
