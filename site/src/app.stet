@@ -3,6 +3,7 @@ import widgets/toasts
 import widgets/tooltips
 import ./collection_view { CollectionPanel }
 import ./double_taps
+import ./frames  // Its task starts with the page.
 import ./guide { identify }
 import ./help_view { Help }
 import ./hunt { Hunt }

@@ -2,6 +2,7 @@
 import widgets/shortcuts
 import ./aim
 import ./notebook
+import ./playback
 import ./stage
 
 pub table Shortcut | keys: Str | label: Str {
@@ -35,7 +36,7 @@ pub fn press(event: KeyEvent) {
     :replay => if not notebook.collection.finds.is_empty() {
       stage.replay(notebook.collection.finds)
     }
-    :pause => stage.toggle_pause()
-    :mute => stage.toggle_mute()
+    :pause => playback.toggle_pause()
+    :mute => playback.toggle_mute()
   }
 }

@@ -1,19 +1,22 @@
 // The controls for tempo, pausing and sound.
 import icons { Icon }
-import ./stage
+import ./playback
 
 pub view PlaybackControls() {
-  <IconButton label="Tempo {stage.tempo.label}" on.click={stage.next_tempo()}>
-    {stage.tempo.label}
+  <IconButton label="Tempo {playback.tempo.label}" on.click={playback.next_tempo()}>
+    {playback.tempo.label}
   </IconButton>
   <IconButton
-    label={if stage.is_paused { "Resume" } else { "Pause" }}
-    on.click={stage.toggle_pause()}
+    label={if playback.is_paused { "Resume" } else { "Pause" }}
+    on.click={playback.toggle_pause()}
   >
-    <Icon name={if stage.is_paused { icons.play } else { icons.pause }}/>
+    <Icon name={if playback.is_paused { icons.play } else { icons.pause }}/>
   </IconButton>
-  <IconButton label={if stage.is_muted { "Unmute" } else { "Mute" }} on.click={stage.toggle_mute()}>
-    <Icon name={if stage.is_muted { icons.volume_x } else { icons.volume_2 }}/>
+  <IconButton
+    label={if playback.is_muted { "Unmute" } else { "Mute" }}
+    on.click={playback.toggle_mute()}
+  >
+    <Icon name={if playback.is_muted { icons.volume_x } else { icons.volume_2 }}/>
   </IconButton>
 }
 

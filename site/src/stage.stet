@@ -1,4 +1,4 @@
-// The state of everything that moves, and the clock that moves it.
+// What's on the stair: thrown balls, a replay or a piece. frames.stet moves it all on.
 import ./aim { opening_throw }
 import ./chorus { Chorus }
 import ./collection { Find }
@@ -8,21 +8,10 @@ import ./mixing { earlier_volume, followed_volume, part_volume, replay_volume, s
 import ./notebook
 import ./performances { Performance }
 import ./pieces { Bar, Part, Piece }
+import ./playback
 import ./speaker { Speaker }
 import ./stair { Stair }
 import ./throws { Throw }
-
-// `rate` is how many of the stair's seconds pass in one of the listener's.
-pub table Tempo | label: Str | rate: F64 {
-  slow          | "½×"       | 0.75
-  usual         | "1×"       | 1.5
-  brisk         | "2×"       | 3.0
-  hurried       | "4×"       | 6.0
-}
-
-pub var tempo = Tempo.usual
-pub var is_paused = Window.matches_media("(prefers-reduced-motion: reduce)")
-pub var is_muted = false
 
 pub var stair = Stair()
 pub var hunt = Hunt()
@@ -46,7 +35,7 @@ pub fn bar_of(id: Str) -> Bar? {
 pub var demo: Flight? = Flight(opening_throw, Stair().throwing_tread())
 
 pub fn launch(throw: Throw, companions: [Throw] = []) {
-  begin()
+  take_over_stair()
   stop_playing()
   @hunt.launch(throw, @stair.throwing_tread(), companions: companions)
 }
@@ -57,13 +46,13 @@ pub fn try_part(part: Part) {
   claim Hunt.try_out(throw: part.throw) called
   claim before Hunt.try_out(_, throw, _) { throw == part.throw }
 
-  begin()
+  take_over_stair()
   stop_playing()
   @hunt.try_out(part.throw, @stair.throwing_tread())
 }
 
 pub fn replay(finds: [Find]) {
-  begin()
+  take_over_stair()
   @performance = none
   @hunt.stop_following()
   for find in finds { @chorus.join(find, @stair.throwing_tread()) }
@@ -74,7 +63,7 @@ pub fn toggle_replay(find: Find) {
 }
 
 pub fn perform(id: Str, piece: Piece) {
-  begin()
+  take_over_stair()
   stop_playing()
   @hunt.stop_following()
   @performance = Performance(piece)
@@ -101,62 +90,13 @@ pub fn clear() {
   @hunt = Hunt()
 }
 
-fn begin() {
-  wake_speaker()
+// Whatever the listener starts takes the demo's place, and ends a pause.
+fn take_over_stair() {
   @demo = none
-  @is_paused = false
+  playback.resume()
 }
 
-pub fn next_tempo() { @tempo = Tempo.all[(Int(@tempo) + 1) % Tempo.all.size] }
-
-pub fn toggle_pause() {
-  wake_speaker()
-  @is_paused = not @is_paused
-}
-
-pub fn toggle_mute() {
-  wake_speaker()
-  @is_muted = not @is_muted
-}
-
-// With the frames that follow it, this makes a visit's first sound up to half a second late.
-const longest_wait = 450ms
-
-var is_speaker_woken = false
-
-fn wake_speaker() {
-  if not @is_speaker_woken and not Speaker.is_ready() { wait_for_speaker() }
-  @is_speaker_woken = true
-  Speaker.wake()
-}
-
-// The stair stands still while the speaker is first set up. If it made up that time, the notes that
-// were due would all come at once. If the browser gives no sound, it goes on in silence.
-action wait_for_speaker() {
-  skip if running
-
-  deadline = Clock.monotonic() + longest_wait
-  loop {
-    // At least one frame has to pass, since the next may bear a time from before the setting up.
-    _ = await Window.next_frame()
-    if Speaker.is_ready() or Clock.monotonic() >= deadline { return }
-  }
-}
-
-task animate {
-  run while not @is_paused and not wait_for_speaker.running
-
-  var last_frame = await Window.next_frame()
-  loop {
-    now = await Window.next_frame()
-
-    // A hidden tab gets no frames, and picks up where it left off.
-    advance(@tempo.rate * min(now - last_frame, 250.0) / 1000.0)
-    last_frame = now
-  }
-}
-
-fn advance(seconds: F64) {
+pub fn advance(seconds: F64) {
   @stair.advance(seconds)
   if edit @demo is some(flight) {
     for touch in flight.advance(seconds) { @stair.strike(touch.tread) }
@@ -184,8 +124,8 @@ fn advance_performance(seconds: F64) {
 fn ring(touches: [Touch], volume: F64) {
   for touch in touches {
     if not touch.is_stumble { @stair.strike(touch.tread) }
-    if not @is_muted {
-      Speaker.play(sound_of(touch, volume, @stair.camera, @tempo.rate))
+    if not playback.is_muted {
+      Speaker.play(sound_of(touch, volume, @stair.camera, playback.tempo.rate))
     }
   }
 }

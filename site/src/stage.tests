@@ -99,13 +99,13 @@ fn landing_times(frames: Int) -> List<F64> {
 
 test "notes keep the ball's rhythm and not the frames', at every tempo, thrown or replayed" {
   tab = open_page_with([walk])
-  chosen = tempos[each(0..4)]
-  set_tempo(tab, chosen)
+  tempo = tempos[each(0..4)]
+  set_tempo(tab, tempo)
   is_replay = each(false, true)
   if is_replay { tab.click("Play Walk") } else { make_throw(tab, walk) }
 
   // This ball climbs 2.75 treads in each of its own seconds, and a replay climbs 3.5.
-  rate = 1.5 * chosen * if is_replay { 3.5 / 2.75 } else { 1.0 }
+  rate = 1.5 * tempo * if is_replay { 3.5 / 2.75 } else { 1.0 }
   times = landing_times(20)
   for i in 1..4 {
     expect (times[i] - times[0] - (walk_landings[i] - walk_landings[0]) / rate).abs() < 0.0001
