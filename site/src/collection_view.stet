@@ -27,16 +27,12 @@ pub view CollectionPanel() {
       </h2>
       <button
         class="small"
-        disabled={notebook.collection.finds.all(find => stage.playing.has(find.gait))}
+        disabled={notebook.collection.finds.all(find => stage.replayed_gaits.has(find.gait))}
         on.click={stage.replay(notebook.collection.finds)}
       >
         <Icon name={icons.play}/>"Play all"
       </button>
-      <button
-        class="small"
-        disabled={stage.playing.is_empty() and stage.performance is none}
-        on.click={stage.stop_playing()}
-      >
+      <button class="small" disabled={not stage.is_playing} on.click={stage.stop_playing()}>
         <Icon name={icons.square}/>"Stop"
       </button>
     </header>
@@ -80,7 +76,7 @@ view Missing() {
 }
 
 view Card(species: Species, find: Find) {
-  live is_playing = stage.playing.has(find.gait)
+  live is_playing = stage.replayed_gaits.has(find.gait)
 
   fn throw_again() {
     aim.set(find.throw)

@@ -12,7 +12,7 @@ action ask_to_delete(id: Text, name: Text) {
   skip if running
 
   if await dialog.confirm("Delete “{name}”?", accept: "Delete", is_destructive: true) {
-    stage.stop_piece(id)
+    stage.stop_piece(:shelf(id))
     shelf.delete(id)
     Window.focus("pieces-title")
   }
@@ -28,7 +28,7 @@ pub view Editor(id: Str, draft: Draft) {
   <PieceGrid
     id="own-grid"
     piece={piece}
-    current={stage.bar_of(id)}
+    current={stage.bar_of(:shelf(id))}
     on.toggle={shelf.change(it => it.toggle(value.0, value.1))}
   />
   <PartsEditor draft={draft}/>

@@ -7,6 +7,7 @@ import widgets/toasts
 import ./grid_view { PieceGrid }
 import ./links { fragment_of, is_meant_as_piece, piece_in }
 import ./parts_view { PartsList }
+import ./performances { Origin }
 import ./piece_controls_view { PlayButton }
 import ./pieces { Piece }
 import ./playback_view { IconButton }
@@ -14,6 +15,7 @@ import ./shelf
 import ./stage
 
 live fragment = router.fragment()
+live origin = Origin.link(@fragment)
 live bare_address: Text = router.url.cut('#').0
 
 pub view CopyLinkButton(piece: Piece) {
@@ -41,13 +43,13 @@ pub view CopyLinkButton(piece: Piece) {
 }
 
 fn close_link() {
-  stage.stop_piece(@fragment)
+  stage.stop_piece(@origin)
   router.replace(Href.on_this_site(@bare_address) else "/")
 }
 
 // The link is closed, so that a reload doesn't offer the piece again.
 fn keep(piece: Piece) {
-  stage.carry_over(@fragment, shelf.add(piece))
+  stage.carry_over(@origin, :shelf(shelf.add(piece)))
   close_link()
   Window.focus("open-piece")
   Window.scroll_to("open-piece")
@@ -84,10 +86,10 @@ view SentPiece(piece: Piece) {
     <CloseButton/>
   </header>
   <div class="buttons">
-    <PlayButton id={@fragment} piece={piece} is_primary={true}/>
+    <PlayButton origin={@origin} piece={piece} is_primary={true}/>
     <button class="small" on.click={keep(piece)}>"Keep"</button>
   </div>
-  <PieceGrid id="sent-grid" piece={piece} current={stage.bar_of(@fragment)} is_editable={false}/>
+  <PieceGrid id="sent-grid" piece={piece} current={stage.bar_of(@origin)} is_editable={false}/>
   <PartsList piece={piece}/>
 }
 

@@ -5,7 +5,7 @@ import ./driving/composing { compose_first_climb, listed, throws_shown }
 import ./driving/listening { FakeSpeaker, first_climb_tune, listen, notes_heard }
 import ./driving/opening { link_to, open_as_visitor, open_page, open_page_after, open_page_with }
 import ./driving/saving { put_on_shelf, saved_collection, saved_text }
-import ./driving/throwing { make_throw, set_tempo }
+import ./driving/throwing { make_throw, readout, set_tempo }
 import ./samples {
   Sketch, canter, compose, first_climb, largest_piece, walk, wood_canter, wood_walk,
 }
@@ -91,6 +91,15 @@ test "a piece plays on as it's kept" {
   tab.click("Keep")
   wait(3s)
   expect tab.texts(css(".pieces [aria-current=true]")) == ["2"]
+}
+
+test "a link's piece is known by its own link, and isn't stopped by closing another" {
+  tab = open_as_visitor(link_to(first_climb()))
+  tab.click("Play First climb")
+  tab.visit(link_to(compose("Air", 1, [])))
+  expect tab.is_visible("Play Air") and tab.count(css("[aria-current=true]")) == 0
+  tab.click("Close the link")
+  expect readout(tab)[0] == "Playing First climb"
 }
 
 test "a kept piece replaces neither a piece of its name nor a collected throw" {

@@ -8,7 +8,11 @@ import ./scores { Landing, beat_after, runs_of, score_of }
 // The ball of one run of bars, which goes at the beat `end`.
 pub data Player { gait: Gait, flight: Flight, end: F64 }
 
+// Names may repeat, so the piece that's playing is known by where it came from.
+pub type Origin = shelf(id: Text) | link(fragment: Text)
+
 pub type Performance {
+  pub origin: Origin,
   pub readonly piece: Piece,
   pub readonly players: List<Player>,
   score: List<Landing>,
@@ -17,7 +21,7 @@ pub type Performance {
 }
   claim @played <= @score.size
 
-pub fn Performance.new(piece: Piece) -> Performance {
+pub fn Performance.new(origin: Origin, piece: Piece) -> Performance {
   claim identical(result.score, score_of(piece)) and result.played == 0
 
   var players = List<Player>()
@@ -29,7 +33,7 @@ pub fn Performance.new(piece: Piece) -> Performance {
     }
   }
 
-  Performance { piece, players, score: score_of(piece) }
+  Performance { origin, piece, players, score: score_of(piece) }
 }
 
 // Returns the landings that have come due.

@@ -7,8 +7,10 @@ fn with_a_rest() -> Piece {
   ])
 }
 
+fn performance_of_rest() -> Performance { Performance(:shelf("rest"), with_a_rest()) }
+
 test "the whole score is played by the end, at any frame rate" (frame: u8) {
-  var performance = Performance(with_a_rest()), heard = List<Landing>()
+  var performance = performance_of_rest(), heard = List<Landing>()
   while performance.bar() is not none { heard += performance.advance(0.01 + F64(frame) / 100.0) }
 
   expect heard.size == 21 and heard == score_of(with_a_rest())
@@ -17,7 +19,7 @@ test "the whole score is played by the end, at any frame rate" (frame: u8) {
 test "a ball is on the stair only during its run, and the piece lasts to its last bar" {
   for bar, balls in [1, 0, 1, 2, 0] {
     for beat in [0.001, 11.999] {
-      var performance = Performance(with_a_rest())
+      var performance = performance_of_rest()
       _ = performance.advance((12.0 * F64(bar) + beat) / 3.5)
       expect performance.bar() == bar + 1
       expect performance.players.count(it => it.flight.has_started()) == balls
@@ -27,7 +29,7 @@ test "a ball is on the stair only during its run, and the piece lasts to its las
 
 test "a ball is on each note's tread as that note sounds" {
   for landing in score_of(with_a_rest()) {
-    var performance = Performance(with_a_rest())
+    var performance = performance_of_rest()
     _ = performance.advance(landing.beat / 3.5)
     tread = F64(landing.tread)
     places = performance.players.map(it => it.flight.place())

@@ -1,17 +1,18 @@
 // The button that plays a piece.
 import icons { Icon }
+import ./performances { Origin }
 import ./pieces { Piece }
 import ./stage
 
-pub view PlayButton(id: Str, piece: Piece, is_primary: Bool = false) {
-  live is_playing = stage.bar_of(id) is not none
+pub view PlayButton(origin: Origin, piece: Piece, is_primary: Bool = false) {
+  live is_playing = stage.bar_of(origin) is not none
   live verb = if @is_playing { "Stop" } else { "Play" }
 
   <button
     class="small play"
     class.primary={is_primary}
     aria-label="{@verb} {piece.name}"
-    on.click={if @is_playing { stage.stop_piece(id) } else { stage.perform(id, piece) }}
+    on.click={if @is_playing { stage.stop_piece(origin) } else { stage.perform(origin, piece) }}
   >
     <Icon name={if @is_playing { icons.square } else { icons.play }}/>{@verb}
   </button>

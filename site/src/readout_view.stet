@@ -38,10 +38,10 @@ live detail: Text = match @verdict {
 
 live caption: (Text, Text) = if stage.performance is some(it) and it.bar() is some(bar) {
   ("Playing {it.piece.name}", "Bar {bar} of {it.piece.last_bar}")
-} else if not stage.playing.is_empty() {
+} else if not stage.replayed_gaits.is_empty() {
   (
-    "Replaying {stage.playing.size.with_noun("gait", "gaits")}",
-    stage.playing.map(gait => identify(gait).label).join(", "),
+    "Replaying {stage.replayed_gaits.size.with_noun("gait", "gaits")}",
+    stage.replayed_gaits.map(gait => identify(gait).label).join(", "),
   )
 } else if @is_following {
   (@headline, @detail)

@@ -35,7 +35,7 @@ view Row(entry: Entry) {
 
   <li>
     <div class="heading">
-      <PlayButton id={entry.id} piece={entry.piece}/>
+      <PlayButton origin={:shelf(entry.id)} piece={entry.piece}/>
       <button
         id={if @is_open { "open-piece" }}
         class="plain title"

@@ -6,7 +6,7 @@ import ./flights { Flight, Touch }
 import ./hunt { Hunt }
 import ./mixing { earlier_volume, followed_volume, part_volume, replay_volume, sound_of }
 import ./notebook
-import ./performances { Performance }
+import ./performances { Origin, Performance }
 import ./pieces { Bar, Part, Piece }
 import ./playback
 import ./speaker { Speaker }
@@ -15,20 +15,22 @@ import ./throws { Throw }
 
 pub var stair = Stair()
 pub var hunt = Hunt()
+
+// A replay and a piece never play together.
 pub var chorus = Chorus()
-
-pub live playing = @chorus.members.map(member => member.gait)
-
 pub var performance: Performance? = none
 
-// Names may repeat, so the piece that's playing is known by an id.
-var performed_id = ""
+pub live replayed_gaits = @chorus.members.map(member => member.gait)
+pub live is_playing = not @replayed_gaits.is_empty() or @performance is not none
 
+// These change far less often than the performance, so they keep a grid from being drawn each
+// frame.
+live playing_from: Origin? = @performance?.origin
 live bar: Bar? = @performance?.bar()
 
 // This is none unless that piece is playing.
-pub fn bar_of(id: Str) -> Bar? {
-  if id == @performed_id { @bar } else { none }
+pub fn bar_of(origin: Origin) -> Bar? {
+  if @playing_from == origin { @bar } else { none }
 }
 
 // Until the first throw, a ball that counts for nothing shows what the stair is for.
@@ -62,21 +64,20 @@ pub fn toggle_replay(find: Find) {
   if @chorus.has(find.gait) { @chorus.remove(find.gait) } else { replay([find]) }
 }
 
-pub fn perform(id: Str, piece: Piece) {
+pub fn perform(origin: Origin, piece: Piece) {
   take_over_stair()
   stop_playing()
   @hunt.stop_following()
-  @performance = Performance(piece)
-  @performed_id = id
+  @performance = Performance(origin, piece)
 }
 
-// A piece from a link gets a new id when it's kept, and may be playing then.
-pub fn carry_over(id: Str, new_id: Str) {
-  if id == @performed_id { @performed_id = new_id }
+// A link's piece may be playing as it's kept, and then plays on from the shelf.
+pub fn carry_over(from: Origin, to: Origin) {
+  if edit @performance is some(current) and current.origin == from { current.origin = to }
 }
 
-pub fn stop_piece(id: Str) {
-  if id == @performed_id { @performance = none }
+pub fn stop_piece(origin: Origin) {
+  if @playing_from == origin { @performance = none }
 }
 
 // Ends a replay or a piece.
