@@ -15,8 +15,7 @@ test "the largest piece comes back whole, from a link that's short enough to sen
 }
 
 test "any name comes back" (name: Text) {
-  var piece = first_climb()
-  piece.rename(pieces.Name.of(name) else return)
+  piece = Piece(pieces.Name.of(name) else return, 2, first_climb().parts)
   expect piece_in(fragment_of(piece)) == piece
 }
 

@@ -1,7 +1,6 @@
-// A piece of music, and the ways to edit it. A piece holds all that it takes to play it, so it
-// doesn't depend on the collection that it was made from.
+// A piece of music, as it's played, saved and sent. It holds all that it takes to play it, so it
+// doesn't depend on the collection that it was made from. drafts.stet has the ways to edit one.
 import json { Json }
-import ./collection { Find }
 import ./gait { Gait }
 import ./throws { Throw }
 import ./tones { Note }
@@ -30,6 +29,12 @@ pub type Part {
   pub readonly bars: Set<Bar>,
 }
   claim Trial(@throw).gait() is not none
+
+pub fn Part.new(throw: Throw, note: Note, loudness: Loudness, take bars: Set<Bar>) -> Part {
+  proved require Trial(throw).gait() is not none
+
+  Part { throw, note, loudness, bars }
+}
 
 pub fn Part.gait(self) -> Gait {
   claim Trial(@throw).gait() == result
@@ -89,7 +94,12 @@ pub proof fn stays_playable(piece: Piece) {
   claim if piece.written().playable() returns again { identical(again, some(piece)) }
 }
 
-pub fn Piece.new(name: Name, last_bar: Bar) -> Piece { Piece { name, last_bar, parts: [] } }
+pub fn Piece.new(name: Name, last_bar: Bar, take parts: List<Part>) -> Piece {
+  proved require parts.size <= most_parts
+  proved require parts.all(part => part.bars.all(bar => bar <= last_bar))
+
+  Piece { name, last_bar, parts }
+}
 
 pub fn Piece.summary(self) -> Text {
   "{@last_bar.with_noun("bar", "bars")}, {@parts.size.with_noun("part", "parts")}"
@@ -103,44 +113,4 @@ pub fn Piece.most_at_once(self) -> Int {
   most
 }
 
-pub fn Piece.rename(edit self, name: Name) { @name = name }
-
-// Bars that are added are silent.
-pub fn Piece.resize(edit self, last_bar: Bar) {
-  // No part loses a bar that's still in the piece.
-  claim @parts.size == (old @parts).size and every at in 0..@parts.size {
-    every bar in 1..=last_bar { @parts[at].bars.has(bar) == (old @parts)[at].bars.has(bar) }
-  }
-
-  for edit part in @parts { part.bars.retain(bar => bar <= last_bar) }
-  @last_bar = last_bar
-}
-
 pub fn Piece.is_full(self) -> Bool { @parts.size == most_parts }
-
-// The new part plays in every bar up to `last_bar`. Only a collection can make a Find, so its gait
-// has been collected.
-pub fn Piece.add_part(edit self, find: Find, last_bar: Bar) {
-  require not @is_full() and last_bar <= @last_bar
-
-  var bars = Set<Bar>()
-  for bar in 1..=last_bar { bars.add(bar) }
-  @parts.push(Part { throw: find.throw, note: 0, loudness: :medium, bars })
-}
-
-pub fn Piece.remove_part(edit self, at: Size) { _ = @parts.remove(at) }
-
-pub fn Piece.set_gait(edit self, at: Size, find: Find) { @parts[at].throw = find.throw }
-
-pub fn Piece.set_note(edit self, at: Size, note: Note) { @parts[at].note = note }
-
-pub fn Piece.set_loudness(edit self, at: Size, loudness: Loudness) {
-  @parts[at].loudness = loudness
-}
-
-pub fn Piece.toggle(edit self, at: Size, bar: Bar) {
-  require bar <= @last_bar
-
-  edit bars = @parts[at].bars
-  if not bars.add(bar) { bars.retain(other => other != bar) }
-}

@@ -1,5 +1,4 @@
-import ./collection { Collection }
-import ./samples { first_climb, wood_canter }
+import ./samples { first_climb }
 
 const first_climb_text = `{"name":"First climb","last_bar":2,"parts":[`
   + `{"throw":{"ball":"rubber","push":15,"lift":20},"note":0,"loudness":"loud","bars":[1]},`
@@ -29,19 +28,4 @@ test "text isn't a piece if it breaks a limit, lacks something or has a throw th
     (`parts`, `pants`),
   )
   expect json.try_decode<Piece>(first_climb_text.replace(sound, damaged)) is none
-}
-
-test "shortening a piece drops its last bars, and the bars that are added are silent" {
-  var piece = first_climb()
-  piece.resize(1)
-  piece.resize(3)
-  expect piece.last_bar == 3 and piece.parts.map(part => part.bars.size) == [1, 0]
-}
-
-test "a part can take another's gait, and keeps the rest of its settings" {
-  var piece = first_climb()
-  piece.set_gait(1, Collection([wood_canter]).finds[0])
-  expect piece.parts[1].gait() == piece.parts[0].gait()
-  piece.remove_part(0)
-  expect piece.parts == [Part { ..first_climb().parts[1], throw: wood_canter }]
 }

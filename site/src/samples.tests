@@ -1,5 +1,6 @@
 // Throws whose verdicts were worked out by a separate program, for the other tests to use.
 import ./collection { Collection }
+import ./drafts { Draft }
 import ./pieces { Bar, Loudness, Name, Piece }
 import ./throws { Throw }
 import ./tones { Note }
@@ -27,17 +28,17 @@ pub const tiptoe = Throw { ball: :wood, push: 1, lift: 13 }
 pub data Sketch { throw: Throw, note: Note = 0, loudness: Loudness = :loud, bars: List<Int> }
 
 pub fn compose(name: Name, last_bar: Bar, sketches: [Sketch]) -> Piece {
-  var piece = Piece(name, last_bar)
+  var draft = Draft(Piece(name, last_bar, []))
   for at, sketch in sketches {
-    piece.add_part(Collection([sketch.throw]).finds[0], last_bar)
-    piece.set_note(at, sketch.note)
-    piece.set_loudness(at, sketch.loudness)
+    draft.add_part(Collection([sketch.throw]).finds[0])
+    draft.set_note(at, sketch.note)
+    draft.set_loudness(at, sketch.loudness)
     for bar in 1..=last_bar {
-      if not sketch.bars.has(bar) { piece.toggle(at, bar) }
+      if not sketch.bars.has(bar) { draft.toggle(at, bar) }
     }
   }
 
-  piece
+  draft.piece()
 }
 
 pub fn first_climb() -> Piece {

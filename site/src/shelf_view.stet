@@ -6,7 +6,7 @@ import ./pieces { Piece }
 import ./shelf { Entry }
 
 fn begin_piece() {
-  shelf.add(Piece("Untitled", 4))
+  shelf.add(Piece("Untitled", 4, []))
   Window.focus("piece-name")
 }
 
