@@ -7,6 +7,6 @@ limits site
 
   // These are the only ways into the notebook, so nothing that's added there can be called from
   // elsewhere. The first two only read, and app.stet's claims say when the others may be called.
-  only site/src/notebook may use site/src/notebook.stet except site/src/notebook.collection, site/src/notebook.tried, site/src/notebook.record, site/src/notebook.erase
+  only site/src/notebook may use site/src/notebook.stet except site/src/notebook.collection, site/src/notebook.thrown, site/src/notebook.record, site/src/notebook.erase
 
 ui site/

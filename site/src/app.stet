@@ -10,7 +10,7 @@ import ./hunt { Hunt }
 import ./keys
 import ./link_view { OpenedLink }
 import ./notebook
-import ./notes { Notes }
+import ./throw_log { ThrowLog }
 import ./octaves_view { Octaves }
 import ./playback_view { PlaybackControls }
 import ./readout_view { Readout }
@@ -35,7 +35,7 @@ claim before notebook.record(throw) {
 // Those are the only writes to the slot. `set_file` has to be let off, since storage.records also
 // calls it from a task of its own. So for the spares, package.stet shuts every other way in.
 claim before Storage.set() {
-  dialog.confirm(accept: "Erase") returned true or Notes.record returned _
+  dialog.confirm(accept: "Erase") returned true or ThrowLog.record returned _
 }
 
 claim never uses Storage.set except [notebook.save, notebook.erase, Storage.set_file]

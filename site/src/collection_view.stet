@@ -47,7 +47,7 @@ pub view CollectionPanel() {
       }
     </ul>
     <Missing/>
-    if not notebook.tried.is_empty() {
+    if not notebook.thrown.is_empty() {
       <button class="ghost small muted start-over" on.click={start_over()}>"Start over…"</button>
     }
   </section>

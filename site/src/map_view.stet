@@ -97,7 +97,7 @@ view Hinted(patch: Patch) {
 view Marks() {
   live ball = aim.throw.ball
 
-  for throw in notebook.tried.filter(it => it.ball == @ball) key throw.label() {
+  for throw in notebook.thrown.filter(it => it.ball == @ball) key throw.label() {
     <Mark throw={throw}/>
   }
 }

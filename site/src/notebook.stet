@@ -1,14 +1,14 @@
-// What the listener has tried and found, which the browser keeps between visits.
+// What the listener has thrown and found, which the browser keeps between visits.
 import storage
 import widgets/toasts
 import ./collection { Collection }
 import ./gait { Gait, spell }
 import ./guide { Species, identify }
-import ./notes { Notes, without_repeats }
+import ./throw_log { ThrowLog, without_repeats }
 import ./throws { Throw }
 import ./trials { Trial }
 
-live saved = storage.slot("notebook", Notes(), from_text: Notes.from_text)
+live saved = storage.slot("notebook", ThrowLog(), from_text: ThrowLog.from_text)
 
 // A crash can undo the slot's latest saves, and so can another tab that saves in the same instant.
 // So each throw has a spare copy under its label, and each gait's throw has one under the gait's
@@ -21,7 +21,7 @@ live spare_finds = Species.all.filter_map(species => copy @spares.all.get(key_of
 
 // The spares come first, since the slot may have lost a gait's throw and then kept a later one.
 pub live collection = Collection(@spare_finds + @saved.value.kept)
-pub live tried = without_repeats(@saved.value.tried + @spares.all.values())
+pub live thrown = without_repeats(@saved.value.thrown + @spares.all.values())
 
 pub fn record(throw: Throw) {
   if save(throw) is some(gait) {
@@ -31,7 +31,7 @@ pub fn record(throw: Throw) {
 
 // Returns the throw's gait, if that's new.
 fn save(throw: Throw) -> Gait? {
-  claim Notes.record(throw: throw) called
+  claim ThrowLog.record(throw: throw) called
 
   is_new_to_slot = @saved.change(latest => latest.record(throw))
   @spares.set(throw.label(), throw)
@@ -44,6 +44,6 @@ fn save(throw: Throw) -> Gait? {
 }
 
 pub fn erase() {
-  @saved.set(Notes())
+  @saved.set(ThrowLog())
   for key in @spares.all.keys() { @spares.remove(key) }
 }

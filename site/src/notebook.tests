@@ -54,7 +54,7 @@ test "what has been erased doesn't come back from another tab, or after a reload
   expect throws_on_cards(first) == [walk.label()]
 }
 
-test "a damaged throw doesn't cost the listener a sound one, even after the next save" {
+test "a damaged throw doesn't cost the listener an undamaged one, even after the next save" {
   damaged = `{"kept":[{"ball":"rubber","push":15,"lift":20}],`
     + `"tried":[{"ball":"rubber","push":99,"lift":20}]}`
   tab = open_page()
@@ -164,7 +164,7 @@ test "whichever saves are undone, every throw keeps its mark and every gait its 
   expect tab.count(css(".finds li, .map .settled, .map .stumbled")) == 0
 }
 
-test "only a verdict or a confirmed erase changes the saved notes or the spares" {
+test "only a verdict or a confirmed erase changes the saved log or the spares" {
   tab = open_page_after([canter, trip])
   before = saved_collection(tab, [canter, trip])
   expect before.size == 4

@@ -6,8 +6,8 @@ import ../pieces { Piece }
 import ../throws { Throw }
 import ../trials { Trial }
 
-pub fn notebook_text(kept: List<Throw>, tried: List<Throw>) -> Text {
-  json.fill(`{"kept":?,"tried":?}`, kept, tried)
+pub fn notebook_text(kept: List<Throw>, thrown: List<Throw>) -> Text {
+  json.fill(`{"kept":?,"tried":?}`, kept, thrown)
 }
 
 // As if another tab had made these throws, and no others.
@@ -15,12 +15,12 @@ pub fn store_throws(tab: BrowserTab, throws: List<Throw>) {
   tab.store(:local, "notebook", notebook_text(throws, throws))
 }
 
-// The saved notes, and then the spares that there are for these throws and their gaits.
+// The saved log, and then the spares that there are for these throws and their gaits.
 pub fn saved_collection(tab: BrowserTab, throws: List<Throw>) -> List<Text> {
   gaits = throws.filter_map(throw => Trial(throw).gait())
   keys = throws.map(throw => throw.label()) + gaits.map(gait => spell(gait.jumps))
   spares = keys.filter_map(key => tab.stored_file("spares/{key}")?.text())
-  if tab.stored(:local, "notebook") is some(notes) { [notes] + spares } else { spares }
+  if tab.stored(:local, "notebook") is some(log) { [log] + spares } else { spares }
 }
 
 // As if another tab had saved it.

@@ -1,36 +1,37 @@
-// What's saved between visits, and how it may change.
+// The listener's throws as they're saved, and how that may change. notebook.stet does the saving.
 import json { Json }
 import ./collection { Collection }
 import ./gait { Gait }
 import ./throws { Throw }
 import ./trials { Trial }
 
-// `kept` has the first throw that found each gait, and `tried` every throw that has had a verdict.
-pub type Notes { pub readonly kept: List<Throw> = [], pub readonly tried: List<Throw> = [] }
-  // Notes are only ever added to.
+// `kept` has the first throw that found each gait, and `thrown` every throw that has had a verdict.
+pub type ThrowLog { pub readonly kept: List<Throw> = [], pub readonly thrown: List<Throw> = [] }
+  // A log is only ever added to.
   claim every method { @extends(old self) }
   claim every method {
     if (old self).is_consistent() { @is_consistent() }
   }
 
-pub Notes is Json
+// Saved logs have the field's old name.
+pub ThrowLog is Json { thrown as "tried" }
 
-pub spec fn Notes.extends(self, earlier: Notes) -> Bool {
-  begins_with(@kept, earlier.kept) and begins_with(@tried, earlier.tried)
+pub spec fn ThrowLog.extends(self, earlier: ThrowLog) -> Bool {
+  begins_with(@kept, earlier.kept) and begins_with(@thrown, earlier.thrown)
 }
 
 spec fn begins_with(throws: [Throw], start: [Throw]) -> Bool {
   start.size <= throws.size and throws[..start.size] == start
 }
 
-// The page's own notes are always like this, but damaged text may decode to notes that aren't.
-pub spec fn Notes.is_consistent(self) -> Bool {
-  are_distinct(@tried) and @keeps_every_gait() and every throw in @kept { @tried.has(throw) }
+// The page's own log is always like this, but damaged text may decode to one that isn't.
+pub spec fn ThrowLog.is_consistent(self) -> Bool {
+  are_distinct(@thrown) and @keeps_every_gait() and every throw in @kept { @thrown.has(throw) }
 }
 
 // Every gait that's marked on a map is in the collection.
-spec fn Notes.keeps_every_gait(self) -> Bool {
-  every throw in @tried {
+spec fn ThrowLog.keeps_every_gait(self) -> Bool {
+  every throw in @thrown {
     if Trial(throw) returns trial and trial.gait() is some(gait) {
       any it in @kept { produces(it, gait) }
     }
@@ -43,20 +44,20 @@ spec fn are_distinct(throws: [Throw]) -> Bool {
   }
 }
 
-pub fn Notes.new() -> Notes {
+pub fn ThrowLog.new() -> ThrowLog {
   claim result.is_consistent()
 
-  Notes {}
+  ThrowLog {}
 }
 
 // Returns true if the throw settles into a gait that's new.
-pub fn Notes.record(edit self, throw: Throw) -> Bool {
+pub fn ThrowLog.record(edit self, throw: Throw) -> Bool {
   claim result
     == (Trial(throw).gait() is some(gait) and every it in old @kept { Trial(it).gait() != gait })
   claim @kept == if result { old @kept + [throw] } else { old @kept }
-  claim @tried == if (old @tried).has(throw) { old @tried } else { old @tried + [throw] }
+  claim @thrown == if (old @thrown).has(throw) { old @thrown } else { old @thrown + [throw] }
 
-  if not @tried.has(throw) { @tried.push(throw) }
+  if not @thrown.has(throw) { @thrown.push(throw) }
 
   var found = Collection(@kept)
   prove every find in found.finds { produces(find.throw, find.gait) }
@@ -66,8 +67,8 @@ pub fn Notes.record(edit self, throw: Throw) -> Bool {
   is_new
 }
 
-// As notes grow, their collection loses no gait, and each gait keeps its throw.
-pub proof fn no_find_is_lost(earlier: Notes, later: Notes) {
+// As a log grows, its collection loses no gait, and each gait keeps its throw.
+pub proof fn no_find_is_lost(earlier: ThrowLog, later: ThrowLog) {
   require later.extends(earlier)
   require every throw in later.kept { Trial(throw) returns _ }
   claim if Collection(earlier.kept) returns before and Collection(later.kept) returns after {
@@ -75,45 +76,45 @@ pub proof fn no_find_is_lost(earlier: Notes, later: Notes) {
   }
 }
 
-// Reads saved text. If it's damaged, the notes are made again from the throws that are still sound.
-pub fn Notes.from_text(text: Str) -> Notes? {
-  claim if result is some(notes) { notes.is_consistent() }
+// Reads saved text. If it's damaged, the log is made again from the throws that can still be read.
+pub fn ThrowLog.from_text(text: Str) -> ThrowLog? {
+  claim if result is some(log) { log.is_consistent() }
 
   // Unless the text is read exactly, no throw that's picked out of it is lost.
-  claim every throw in sound_throws(text) {
-    result is some(notes) and (json.encode(notes) == text or notes.tried.has(throw))
+  claim every throw in readable_throws(text) {
+    result is some(log) and (json.encode(log) == text or log.thrown.has(throw))
   }
 
-  if json.try_decode<Notes>(text) is some(notes) and is_intact(notes, text) { return notes }
+  if json.try_decode<ThrowLog>(text) is some(log) and is_intact(log, text) { return log }
 
-  throws = sound_throws(text)
+  throws = readable_throws(text)
   if throws.is_empty() { none } else { rebuilt_from(throws) }
 }
 
-pub proof fn notes_read_back(notes: Notes) {
-  require notes.is_consistent()
-  claim if Notes.from_text(json.encode(notes)) returns again { again == notes }
+pub proof fn logs_read_back(log: ThrowLog) {
+  require log.is_consistent()
+  claim if ThrowLog.from_text(json.encode(log)) returns again { again == log }
 }
 
-fn is_intact(notes: Notes, text: Str) -> Bool {
-  claim result == (notes.is_consistent() and json.encode(notes) == text)
+fn is_intact(log: ThrowLog, text: Str) -> Bool {
+  claim result == (log.is_consistent() and json.encode(log) == text)
 
-  collection = Collection(notes.kept)
+  collection = Collection(log.kept)
   prove every find in collection.finds { produces(find.throw, find.gait) }
-  for throw in notes.tried {
+  for throw in log.thrown {
     if Trial(throw).gait() is some(gait) and not collection.has(gait) { return false }
   }
 
   // A list whose name is damaged decodes as an empty one, so only the text shows the loss.
-  json.encode(notes) == text
-    and without_repeats(notes.tried) == notes.tried
-    and notes.kept.all(throw => notes.tried.has(throw))
+  json.encode(log) == text
+    and without_repeats(log.thrown) == log.thrown
+    and log.kept.all(throw => log.thrown.has(throw))
 }
 
 // This looks at each pair of braces by itself, so it doesn't matter what has become of the rest.
-fn sound_throws(text: Str) -> List<Throw> {
-  text.split('{').list().filter_map(piece => {
-    (fields, some(_)) = piece.cut('}') else return none
+fn readable_throws(text: Str) -> List<Throw> {
+  text.split('{').list().filter_map(scrap => {
+    (fields, some(_)) = scrap.cut('}') else return none
     json.try_decode<Throw>("\{{fields}}")
   })
 }
@@ -122,8 +123,8 @@ spec fn produces(throw: Throw, gait: Gait) -> Bool {
   Trial(throw) returns _ and Trial(throw).gait() == gait
 }
 
-fn rebuilt_from(throws: [Throw]) -> Notes {
-  claim every throw: Throw { result.tried.has(throw) == throws.has(throw) }
+fn rebuilt_from(throws: [Throw]) -> ThrowLog {
+  claim every throw: Throw { result.thrown.has(throw) == throws.has(throw) }
   claim every throw in throws {
     if Trial(throw) returns trial and trial.gait() is some(gait) {
       any it in result.kept { produces(it, gait) }
@@ -136,7 +137,7 @@ fn rebuilt_from(throws: [Throw]) -> Notes {
   kept = finds.map(find => find.throw)
   prove every at in 0..finds.size { produces(kept[at], finds[at].gait) }
 
-  Notes { kept, tried: without_repeats(throws) }
+  ThrowLog { kept, thrown: without_repeats(throws) }
 }
 
 pub fn without_repeats(throws: [Throw]) -> List<Throw> {
