@@ -17,8 +17,8 @@ spec fn covers(collection: Collection, throw: Throw) -> Bool {
   if Trial(throw).gait() is some(gait) { collection.has(gait) } else { true }
 }
 
-// What these throws find, in order. Only throws are ever saved, so no saved text can put a gait
-// here that wasn't earned.
+// What these throws find, in order. Only throws are ever saved, so saved text can't give a gait a
+// throw that doesn't produce it. It can hold a throw that the listener never made, though.
 pub fn Collection.new(throws: [Throw]) -> Collection {
   claim every throw in throws { covers(result, throw) }
   claim every find in result.finds { throws.has(find.throw) }

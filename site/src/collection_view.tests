@@ -51,7 +51,7 @@ test "two tabs that hunt at once add to one collection" {
   expect second.texts(css(".finds li")) == [walk_card, canter_card]
 }
 
-test "saved text can't add a gait that wasn't earned, or stop the hunt" {
+test "saved text only adds the gaits that its throws produce, and can't stop the hunt" {
   tab = open_page_with([trip, canter, other_canter])
   expect tab.texts(css(".finds li")) == [canter_card]
   tab.store(:local, "notebook", `{"kept":[{"ball":"lead","push":99}]}`)

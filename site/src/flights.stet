@@ -27,10 +27,10 @@ fn Arc.place_at(self, clock: F64) -> Place {
   }
 }
 
-// A tryout is thrown to hear a piece's part, and isn't a throw of the listener's own.
+// A try is thrown to hear a piece's part, and isn't a throw of the listener's own.
 pub type Flight {
   pub readonly throw: Throw,
-  pub readonly is_tryout: Bool = false,
+  pub readonly is_try: Bool = false,
   trial: Trial,
   arc: Arc,
   earlier_arcs: List<Arc> = [],
@@ -50,9 +50,9 @@ pub type Flight {
   }
 
 // The ball leaves the middle of `tread` after `delay` seconds.
-pub fn Flight.new(throw: Throw, tread: Int, delay: F64 = 0.0, is_tryout: Bool = false) -> Flight {
+pub fn Flight.new(throw: Throw, tread: Int, delay: F64 = 0.0, is_try: Bool = false) -> Flight {
   arc = Arc { hop: first_hop(throw), tread, began: 0.0 }
-  Flight { throw, is_tryout, trial: Trial(throw), arc, clock: -delay }
+  Flight { throw, is_try, trial: Trial(throw), arc, clock: -delay }
 }
 
 // The same, but without the hops that came before the eight rounds that declared the gait.

@@ -91,6 +91,8 @@ pub fn Gait.rhythm(self) -> Text {
   @jumps.map(jump => word_for(jump == shortest, jump == longest)).join(", ")
 }
 
+// No gait in the guide has jumps of three sizes, so the page never says "medium". It's here because
+// any list of jumps can be a Gait.
 table word_for(is_shortest: Bool, is_longest: Bool) -> Str {
   true | _    => "short"
   _    | true => "long"

@@ -11,3 +11,7 @@ test "the guide goes from the smallest average jump to the largest" {
   averages = Species.all.map(it => F64(it.jumps.sum(jump => Int(jump))) / F64(it.jumps.size))
   for i in 1..averages.size { expect averages[i - 1] < averages[i] }
 }
+
+test "no gait has a medium jump" {
+  expect not Species.all.any(species => species.gait().rhythm().contains("medium"))
+}

@@ -14,6 +14,8 @@ pub const stair_speed = 1.5
 // `pace` is in treads a second, and `upward` in risers a second.
 pub data Hop { ball: Ball, spot: F64, pace: F64, upward: F64 }
 
+// No throw overshoots, as trials.tests checks. The case is for a hop that would clear the longest
+// jump, so that every hop has an ending whatever the numbers here and in throws.stet.
 pub table Stumble | label: Str {
   riser           | "Tripped on a riser"
   stall           | "Stalled on one tread"

@@ -18,7 +18,7 @@ pub type Hunt {
       if (old self).awaits(throw) { @awaits(throw) }
     }
   }
-  // It only starts waiting when the listener makes it, and never by being tried out.
+  // It only starts waiting when the listener makes it, and never by a try.
   claim every method except [launch] {
     every throw: Throw {
       if @awaits(throw) { (old self).awaits(throw) }
@@ -26,7 +26,7 @@ pub type Hunt {
   }
 
 // What happened during one frame. `decided` has the throws that have just had their verdicts,
-// apart from tryouts.
+// apart from tries.
 pub data News {
   followed_touches: List<Touch> = [],
   other_touches: List<Touch> = [],
@@ -37,7 +37,7 @@ spec fn waiting(flights: [Flight]) -> [Flight] { flights.filter(it => it.verdict
 
 // Whether this ball has yet to report that throw.
 spec fn awaits(flight: Flight, throw: Throw) -> Bool {
-  flight.throw == throw and not flight.is_tryout and flight.verdict() is none
+  flight.throw == throw and not flight.is_try and flight.verdict() is none
 }
 
 spec fn Hunt.awaits(self, throw: Throw) -> Bool {
@@ -61,13 +61,13 @@ pub fn Hunt.launch(edit self, throw: Throw, tread: Int, companions: [Throw] = []
   for companion in companions { @others.push(Flight(companion, tread)) }
 }
 
-// The ball is followed like any other, but its verdict isn't reported, so it's never recorded.
-pub fn Hunt.try_out(edit self, throw: Throw, tread: Int) {
+// A part's ball is followed like any other, but its verdict isn't reported, so it's never recorded.
+pub fn Hunt.try_part(edit self, throw: Throw, tread: Int) {
   // It's that very throw, from its first hop.
   claim @followed is some(flight) and flight.throw == throw and flight.jumps().is_empty()
 
   @stop_following()
-  @followed = Flight(throw, tread, is_tryout: true)
+  @followed = Flight(throw, tread, is_try: true)
   @companions = []
 }
 
@@ -83,7 +83,7 @@ pub fn Hunt.advance(edit self, seconds: F64) -> News {
     if (old self).awaits(throw) { @awaits(throw) or result.decided.has(throw) }
   }
 
-  // Nothing is reported but a throw that was waiting, so a tryout can't reach the collection.
+  // Nothing is reported but a throw that was waiting, so a try can't reach the collection.
   claim every throw in result.decided { (old self).awaits(throw) }
 
   var news = News {}
@@ -132,8 +132,8 @@ proof fn no_waiting_ball_is_gone(flights: [Flight]) {
 }
 
 fn advance_one(edit flight: Flight, seconds: F64, edit decided: List<Throw>) -> List<Touch> {
-  // A throw is reported in the frame when it gets its verdict, and in no other. A tryout never is.
-  spec was_owed = not (old flight).is_tryout and (old flight).verdict() is none
+  // A throw is reported in the frame when it gets its verdict, and in no other. A try never is.
+  spec was_owed = not (old flight).is_try and (old flight).verdict() is none
   claim decided
     == if was_owed and flight.verdict() is not none {
       old decided + [(old flight).throw]
@@ -141,7 +141,7 @@ fn advance_one(edit flight: Flight, seconds: F64, edit decided: List<Throw>) -> 
       old decided
     }
 
-  was_open = not flight.is_tryout and flight.verdict() is none
+  was_open = not flight.is_try and flight.verdict() is none
   touches = flight.advance(seconds)
   if was_open and flight.verdict() is not none { decided.push(flight.throw) }
 

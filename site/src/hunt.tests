@@ -37,30 +37,30 @@ test "balls that have their verdicts make room before one that's still waiting" 
   expect hunt.verdicts_within(30) == List.filled(40, walk) + [canter]
 }
 
-test "a tryout is followed to its verdict, which isn't reported" {
+test "a try is followed to its verdict, which isn't reported" {
   var hunt = Hunt()
-  hunt.try_out(canter, 0)
+  hunt.try_part(canter, 0)
   expect hunt.verdicts_within(30).is_empty()
   expect hunt.followed?.throw == canter and hunt.followed?.gait() is not none
 }
 
-test "a tryout carries on behind the next ball, and then goes unreported" {
+test "a try carries on behind the next ball, and then goes unreported" {
   var hunt = Hunt()
-  hunt.try_out(canter, 0)
+  hunt.try_part(canter, 0)
   hunt.launch(walk, 0)
   expect hunt.verdicts_within(10) == [walk] and hunt.others.map(it => it.throw) == [canter]
   expect hunt.verdicts_within(20).is_empty() and hunt.others.is_empty()
 }
 
-test "a throw is reported once, though it's also tried out before and after" {
+test "a throw is reported once, though it's also tried before and after" {
   var hunt = Hunt()
-  hunt.try_out(canter, 0)
+  hunt.try_part(canter, 0)
   hunt.launch(canter, 0)
-  hunt.try_out(canter, 0)
+  hunt.try_part(canter, 0)
   expect hunt.verdicts_within(30) == [canter]
 }
 
-type Step = throw(Throw) | handful(Throw) | tryout(Throw) | replay | frame(tenths: u8)
+type Step = throw(Throw) | handful(Throw) | try_part(Throw) | replay | frame(tenths: u8)
 
 // The model is a list of the throws that are owed a verdict.
 test "every ball gets exactly one verdict" (steps: List<Step>) {
@@ -75,7 +75,7 @@ test "every ball gets exactly one verdict" (steps: List<Step>) {
         hunt.launch(throw, 0, companions: throw.neighbors())
         owed.extend(throw.neighbors() + [throw])
       }
-      :tryout(throw) => hunt.try_out(throw, 0)
+      :try_part(throw) => hunt.try_part(throw, 0)
       :replay => hunt.stop_following()
       :frame(tenths) => for throw in hunt.advance(F64(tenths) / 10.0).decided {
         _ = owed.remove(owed.find(throw) else panic("this verdict wasn't owed"))

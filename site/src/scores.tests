@@ -42,7 +42,8 @@ test "a piece with no parts, or whose part has no bars, is silent" {
   expect written(compose("Rest", 1, [])) == "" and written(canter_in([])) == ""
 }
 
-// The ticket's rule, hop by hop. A ball takes a beat to cross a tread, so beats are distances.
+// A run's landings, worked out hop by hop, after the hops that lead into the gait are left out. A
+// ball takes a beat to cross a tread, so beats are distances.
 fn slow_landings(throw: Throw, left_out: Int, beats: F64) -> List<(Int, F64)> {
   var hop = first_hop(throw), tread = 0, beat = 0.0, made = 0
   var landings = List<(Int, F64)>()

@@ -45,12 +45,12 @@ pub fn launch(throw: Throw, companions: [Throw] = []) {
 pub fn launch_handful(throw: Throw) { launch(throw, companions: throw.neighbors()) }
 
 pub fn try_part(part: Part) {
-  claim Hunt.try_out(throw: part.throw) called
-  claim before Hunt.try_out(_, throw, _) { throw == part.throw }
+  claim Hunt.try_part(throw: part.throw) called
+  claim before Hunt.try_part(_, throw, _) { throw == part.throw }
 
   take_over_stair()
   stop_playing()
-  @hunt.try_out(part.throw, @stair.throwing_tread())
+  @hunt.try_part(part.throw, @stair.throwing_tread())
 }
 
 pub fn replay(finds: [Find]) {

@@ -10,6 +10,10 @@ test "every throw reaches a verdict, and with each ball most of them stumble" {
   expect trials.all(trial => trial.jumps.size < most_hops / 2)
 }
 
+test "no throw overshoots" {
+  expect all_throws().all(throw => Trial(throw).verdict != :stumbled(:overshoot))
+}
+
 // Once a hop comes round again to the last bit, all that followed it has to come round forever.
 fn keeps_step_forever(throw: Throw, trial: Trial, gait: Gait) -> Bool {
   var hop = first_hop(throw)
