@@ -1,8 +1,8 @@
 // The controls for editing one piece. Each edit is saved as it's made.
 import widgets/dialog
+import ./copy_link_view { CopyLinkButton }
 import ./drafts { Draft }
 import ./grid_view { PieceGrid }
-import ./link_view { CopyLinkButton }
 import ./parts_view { PartsEditor }
 import ./pieces { Bar, Name, longest_name, most_bars }
 import ./shelf

@@ -2,8 +2,8 @@
 import icons { Icon }
 import widgets/dialog
 import widgets/shortcuts
+import ./buttons_view { IconButton }
 import ./keys
-import ./playback_view { IconButton }
 
 pub view Help() {
   var is_open = false

@@ -15,5 +15,3 @@ h2 { overflow-wrap: anywhere }
 hgroup, .opened p { margin: 0 }
 
 .buttons { display: grid; grid-template: 2.6rem / 1fr 1fr; gap: 0.5rem }
-
-input { width: 100% }

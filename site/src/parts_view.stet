@@ -1,6 +1,7 @@
 // The settings of a piece's parts, and the buttons that try them.
 import icons { Icon }
 import ./aim
+import ./buttons_view { IconButton }
 import ./collection { Find }
 import ./double_taps
 import ./drafts { Draft }
@@ -8,7 +9,6 @@ import ./guide { Species, identify }
 import ./hunt { Hunt }
 import ./notebook
 import ./pieces { Loudness, Part, Piece, most_parts }
-import ./playback_view { IconButton }
 import ./shelf
 import ./stage
 import ./tones { note_name, tread_count }

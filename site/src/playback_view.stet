@@ -1,5 +1,6 @@
 // The controls for tempo, pausing and sound.
 import icons { Icon }
+import ./buttons_view { IconButton }
 import ./playback
 
 pub view PlaybackControls() {
@@ -18,8 +19,4 @@ pub view PlaybackControls() {
   >
     <Icon name={if playback.is_muted { icons.volume_x } else { icons.volume_2 }}/>
   </IconButton>
-}
-
-pub view IconButton(label: Str, children: view(), ...button) {
-  <button class="icon ghost" aria-label={label} data-tip={label} ...>children()</button>
 }

@@ -1,7 +1,7 @@
 // The list of the listener's pieces.
 import icons { Icon }
+import ./buttons_view { PlayButton }
 import ./editor_view { Editor }
-import ./piece_controls_view { PlayButton }
 import ./pieces { Piece }
 import ./shelf { Entry }
 

@@ -1,8 +1,12 @@
-// The button that plays a piece.
+// The buttons that several views share.
 import icons { Icon }
 import ./performances { Origin }
 import ./pieces { Piece }
 import ./stage
+
+pub view IconButton(label: Str, children: view(), ...button) {
+  <button class="icon ghost" aria-label={label} data-tip={label} ...>children()</button>
+}
 
 pub view PlayButton(origin: Origin, piece: Piece, is_primary: Bool = false) {
   live is_playing = stage.bar_of(origin) is not none
