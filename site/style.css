@@ -1,5 +1,6 @@
 @import "stet/look";
 
+/* This is --gold, which has to be written out here, since the build works from its value. */
 @palette { color: #ffd98a }
 
 :root {
@@ -14,17 +15,20 @@ body { background: var(--night) }
 
 /* The page is always night, and its controls are violet in place of gray. */
 .dark {
-  --background: #0e0b1f;
+  --background: var(--night);
   --card: #1c1738;
-  --popover: #1c1738;
+  --popover: var(--card);
   --muted: #272148;
-  --secondary: #272148;
+  --secondary: var(--muted);
   --accent: #322b5a;
-  --border: #2e2850;
+  --border: var(--line);
   --muted-foreground: #b0a9d2;
-  --primary: #ffd98a;
-  --primary-foreground: #1c1738;
+  --primary: var(--gold);
+  --primary-foreground: var(--card);
 }
+
+/* A gait has one color wherever it's shown. The element sets the hue, from guide.stet. */
+.gait { color: oklch(80% 0.15 var(--gait-hue)) }
 
 h2, h3 { margin: 0; font-family: var(--font-heading); font-weight: 400; letter-spacing: 0 }
 

@@ -83,7 +83,7 @@ view Card(species: Species, find: Find) {
     stage.launch(find.throw)
   }
 
-  <li class.playing={@is_playing} style.color="oklch(80% 0.15 {species.hue()})">
+  <li class="gait" class.playing={@is_playing} style.--gait-hue={species.hue()}>
     <h3>{species.label} " " <small>{spell(find.gait.jumps)}</small></h3>
     <button
       class="play plain"

@@ -51,7 +51,7 @@ pub view PieceGrid(
       <tbody>
         for at, part in piece.parts key at {
           species = identify(part.gait())
-          <tr class={part.loudness.name} style.color="oklch(80% 0.15 {species.hue()})">
+          <tr class="gait {part.loudness.name}" style.--gait-hue={species.hue()}>
             <th scope="row">"{at + 1} {species.label} " <small>{note_name(part.note)}</small></th>
             for bar in 1..=piece.last_bar {
               cell = Cell { line: at, column: bar - 1 }

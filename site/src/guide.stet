@@ -28,7 +28,8 @@ pub table Species | label: Str | jumps: List<Jump> {
 
 pub fn Species.gait(self) -> Gait { Gait(@jumps) }
 
-// Stepping by the golden angle gives neighbors very different colors.
+// Stepping by the golden angle gives neighbors very different colors. style.css has the rest of the
+// color.
 pub fn Species.hue(self) -> Int { (Int(self) * 137 + 236) % 360 }
 
 // Only for a gait that some throw has declared.

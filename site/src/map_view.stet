@@ -110,13 +110,13 @@ view Mark(throw: Throw) {
   if trial.gait() is some(gait) {
     species = identify(gait)
     <rect
-      class="settled"
+      class="gait settled"
       x={x - 4.5}
       y={y - 4.5}
       width="9"
       height="9"
       rx="2"
-      style.color="oklch(80% 0.15 {species.hue()})"
+      style.--gait-hue={species.hue()}
     >
       <title>{species.label}</title>
     </rect>

@@ -51,7 +51,7 @@ view PartFields(draft: Draft, at: Size, part: Part) {
   }
 
   <li class="settings">
-    <span style.color="oklch(80% 0.15 {@species.hue()})">"{at + 1}"</span>
+    <span class="gait" style.--gait-hue={@species.hue()}>"{at + 1}"</span>
     <select
       id="gait-{at}"
       aria-label="Gait of part {at + 1}"

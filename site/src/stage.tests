@@ -79,8 +79,8 @@ test "the note that's heard is the one that's shown" {
 test "a replayed ball has the color of its card from the start" {
   tab = open_page_with([canter])
   tab.click("Play Canter")
-  color = tab.attribute(css(".finds li"), "style")
-  expect color is not none and tab.attribute(css(".ball"), "style") == color
+  hue = tab.attribute(css(".finds .gait"), "style")
+  expect hue is not none and tab.attribute(css(".ball.gait"), "style") == hue
 }
 
 // When each landing was, going by the frame that played it and how late it said it was.

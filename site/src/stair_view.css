@@ -37,6 +37,9 @@ polyline {
   stroke-linejoin: round;
 }
 
+/* A ball is ivory until it's known to have a gait. */
+.ball:not(.gait) { color: oklch(96% 0.02 90) }
+
 .shadow { fill: rgb(16 12 36 / 0.3) }
 .halo { fill: currentColor; fill-opacity: 0.14 }
 .body { fill: currentColor; stroke: rgb(16 12 36 / 0.5) }

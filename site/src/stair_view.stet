@@ -67,17 +67,13 @@ pub view BallPicture(
   lane = lane_of(flight.throw)
   shadow = camera.project(Place { along: place.along, height: place.along.floor() }, radius: lane)
   trail = flight.trail(if is_faint { 10 } else { 28 }).map(it => camera.project(it, radius: lane))
-
-  // A ball is ivory until it's known to have a gait.
-  (lightness, chroma, hue) = match replaying else flight.gait().map(identify) {
-    some(species) => (80, 0.15, species.hue())
-    none => (96, 0.02, 90)
-  }
+  species = replaying else flight.gait().map(identify)
 
   <g
     class="ball"
     class.faint={is_faint}
-    style.color="oklch({lightness}% {chroma} {hue})"
+    class.gait={species is not none}
+    style.--gait-hue={species?.hue()}
     opacity={flight.opacity()}
   >
     if not flight.has_stumbled() {
