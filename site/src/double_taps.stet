@@ -20,13 +20,17 @@ pub fn drop_second(click: PointerEvent) {
 
 // Call this with every press on the page. A tap is judged as the finger comes down, however long it
 // then stays.
+//
+// The press comes from a view's handler, as the first click does, so that both are timed by the
+// page's clock. A listener's event has the browser's own time, which a page test doesn't control.
 pub fn press(event: PointerEvent) {
   @is_second_tap = @first is some(tap)
     and event.time_stamp - tap.milliseconds <= most_milliseconds
     and (event.client_x - tap.x).hypot(event.client_y - tap.y) <= most_pixels
 }
 
-// These hear the rest of a tap before the control that it's on.
+// The rest of a tap needs no time, but has to be stopped before it reaches the control that it's
+// on, so it's heard on the window.
 task listen {
   window.on_mousedown(event => drop_if_second(event), capture: true)
   window.on_click(event => drop_if_second(event), capture: true)
