@@ -13,6 +13,21 @@ with test_tabs, Speaker = FakeSpeaker {}
 const canter_card = "Canter 2·2·3 short, short, long Rubber, push 15, lift 20"
 const walk_card = "Walk 2 even Rubber, push 10, lift 26"
 
+test "README.md's example goes from a first throw to a replay" {
+  tab = open_page()
+  expect tab.name_of(css(".map")) == "Map of throws, aimed at Rubber, push 15, lift 20"
+  tab.click("Throw")
+  expect readout(tab)[0] == "Listening for a gait…"
+  wait(13s)
+  expect readout(tab)[0] == "Canter: short, short, long"
+  expect tab.texts(css("#collection-title, .finds li")) == ["Collection 1 of 21", canter_card]
+  tab.click("Play Canter")
+  wait(30s)
+  expect readout(tab) == ["Replaying 1 gait", "Canter"]
+  tab.click("Stop")
+  expect tab.count(css(".ball")) == 0
+}
+
 test "a gait is collected at its eighth repeat, with the throw that was made and not the aim since" {
   tab = open_page()
   make_throw(tab, canter)
