@@ -7,48 +7,50 @@ import ./throws { Throw }
 import ./tones { Note }
 import ./trials { Trial }
 
-// `bars` still has those that shortening has dropped. `had` has every gait that the part has had,
-// collected or not, with the throw that it had then.
-type DraftPart {
-  throw: Throw,
-  note: Note,
-  loudness: Loudness,
-  bars: Set<Bar>,
-  had: Map<Gait, Throw>,
-}
-  claim any _, throw in @had { throw == @throw }
+// `part` still has the bars that shortening has dropped. `had` has every gait that the part has
+// had, collected or not, with the throw that it had then.
+pub type Row { pub readonly part: Part, had: Map<Gait, Throw> }
+  claim any _, throw in @had { throw == @part.throw }
   claim every gait, throw in @had { Trial(throw).gait() == gait }
 
-fn DraftPart.new(part: Part) -> DraftPart {
+fn Row.new(part: Part) -> Row {
   var had = Map<Gait, Throw>()
   had[part.gait()] = part.throw
-  DraftPart { throw: part.throw, note: part.note, loudness: part.loudness, bars: part.bars, had }
+  Row { part, had }
 }
 
-fn DraftPart.cut_to(self, last_bar: Bar) -> Part {
+fn Row.cut_to(self, last_bar: Bar) -> Part {
   // It loses no bar that's still in the piece.
-  claim every bar in 1..=last_bar { result.bars.has(bar) == @bars.has(bar) }
+  claim every bar in 1..=last_bar { result.bars.has(bar) == @part.bars.has(bar) }
 
-  var bars = @bars
+  // A part that's passed on untouched is shared, so the page can tell at once that it's the same.
+  if @part.bars.all(bar => bar <= last_bar) { return @part }
+
+  var bars = @part.bars
   bars.retain(bar => bar <= last_bar)
-  Part(@throw, @note, @loudness, bars)
+  Part(@part.throw, @part.note, @part.loudness, bars)
 }
 
-pub type Draft { name: Name, last_bar: Bar, parts: List<DraftPart> }
-  claim @parts.size <= 8
+// The throw that choosing this gait would give the part, or none if it isn't offered.
+pub fn Row.offer(self, gait: Gait, collection: Collection) -> Throw? {
+  if @had.get(gait) is some(throw) { throw } else { collection.get(gait)?.throw }
+}
+
+pub type Draft { name: Name, last_bar: Bar, pub readonly rows: List<Row> }
+  claim @rows.size <= 8
 
 pub fn Draft.new(piece: Piece) -> Draft {
-  Draft { name: piece.name, last_bar: piece.last_bar, parts: piece.parts.map(it => DraftPart(it)) }
+  Draft { name: piece.name, last_bar: piece.last_bar, rows: piece.parts.map(it => Row(it)) }
 }
 
 pub fn Draft.piece(self) -> Piece {
   // It has each part's bars up to the last, and the type sees to it that it has no others.
-  claim result.last_bar == @last_bar and result.parts.size == @parts.size
-  claim every at, part in @parts {
-    every bar in 1..=@last_bar { result.parts[at].bars.has(bar) == part.bars.has(bar) }
+  claim result.last_bar == @last_bar and result.parts.size == @rows.size
+  claim every at, row in @rows {
+    every bar in 1..=@last_bar { result.parts[at].bars.has(bar) == row.part.bars.has(bar) }
   }
 
-  Piece(@name, @last_bar, @parts.map(part => part.cut_to(@last_bar)))
+  Piece(@name, @last_bar, @rows.map(row => row.cut_to(@last_bar)))
 }
 
 pub fn Draft.rename(edit self, name: Name) { @name = name }
@@ -58,44 +60,45 @@ pub fn Draft.resize(edit self, last_bar: Bar) { @last_bar = last_bar }
 
 // The new part plays in every bar.
 pub fn Draft.add_part(edit self, find: Find) {
-  require @parts.size < most_parts
+  require @rows.size < most_parts
 
   var bars = Set<Bar>()
   for bar in 1..=@last_bar { bars.add(bar) }
-  @parts.push(DraftPart(Part(find.throw, 0, :medium, bars)))
+  @rows.push(Row(Part(find.throw, 0, :medium, bars)))
 }
 
-pub fn Draft.remove_part(edit self, at: Size) { _ = @parts.remove(at) }
+pub fn Draft.remove_part(edit self, at: Size) { _ = @rows.remove(at) }
 
-pub fn Draft.set_note(edit self, at: Size, note: Note) { @parts[at].note = note }
+pub fn Draft.set_note(edit self, at: Size, note: Note) {
+  edit part = @rows[at].part
+  part = Part(part.throw, note, part.loudness, part.bars)
+}
 
 pub fn Draft.set_loudness(edit self, at: Size, loudness: Loudness) {
-  @parts[at].loudness = loudness
+  edit part = @rows[at].part
+  part = Part(part.throw, part.note, loudness, part.bars)
 }
 
 pub fn Draft.toggle(edit self, at: Size, bar: Bar) {
-  edit bars = @parts[at].bars
+  edit part = @rows[at].part
+  var bars = part.bars
   if not bars.add(bar) { bars.retain(other => other != bar) }
-}
-
-// The throw that choosing this gait would give the part, or none if it isn't offered.
-pub fn Draft.offer(self, at: Size, gait: Gait, collection: Collection) -> Throw? {
-  if @parts[at].had.get(gait) is some(throw) { throw } else { collection.get(gait)?.throw }
+  part = Part(part.throw, part.note, part.loudness, bars)
 }
 
 pub fn Draft.choose_gait(edit self, at: Size, gait: Gait, collection: Collection) {
   // The part gets the throw that was offered, and forgets none. No other part learns of it.
-  claim if (old self).offer(at, gait, collection) is some(offered) { @parts[at].throw == offered }
-
-  claim every earlier, throw in (old @parts)[at].had { @parts[at].had.get(earlier) == throw }
-  claim every other in 0..@parts.size {
-    other == at or identical(@parts[other], (old @parts)[other])
+  claim if (old @rows)[at].offer(gait, collection) is some(offered) {
+    @rows[at].part.throw == offered
   }
 
-  throw = @offer(at, gait, collection) else return
-  edit part = @parts[at]
-  part.had[gait] = throw
-  part.throw = throw
+  claim every earlier, throw in (old @rows)[at].had { @rows[at].had.get(earlier) == throw }
+  claim every other in 0..@rows.size { other == at or identical(@rows[other], (old @rows)[other]) }
+
+  throw = @rows[at].offer(gait, collection) else return
+  edit row = @rows[at]
+  row.had[gait] = throw
+  row.part = Part(throw, row.part.note, row.part.loudness, row.part.bars)
 }
 
 // Changing the length, and changing it back, leaves the piece exactly as it was.
@@ -112,10 +115,10 @@ pub proof fn gait_changes_back(
   earlier: Collection,
   later: Collection,
 ) {
-  require at < draft.parts.size
+  require at < draft.rows.size
 
   claim if with_gait(draft, at, other, earlier) returns changed {
-    if with_gait(changed, at, draft.piece().parts[at].gait(), later) returns back {
+    if with_gait(changed, at, draft.rows[at].part.gait(), later) returns back {
       identical(back.piece(), draft.piece())
     }
   }

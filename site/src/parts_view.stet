@@ -4,7 +4,7 @@ import ./aim
 import ./buttons_view { IconButton }
 import ./collection { Find }
 import ./double_taps
-import ./drafts { Draft }
+import ./drafts { Draft, Row }
 import ./guide { Species, identify }
 import ./hunt { Hunt }
 import ./notebook
@@ -26,7 +26,7 @@ pub view PartsEditor(draft: Draft) {
   }
 
   <ol class="parts" aria-label="Parts" tabindex="-1">
-    for at, part in @piece.parts key at { <PartFields draft={draft} at={at} part={part}/> }
+    for at, row in draft.rows key at { <PartFields at={at} row={row}/> }
   </ol>
   <div class="adding">
     <button class="small" disabled={@finds.is_empty() or @piece.is_full()} on.click={add()}>
@@ -40,10 +40,9 @@ pub view PartsEditor(draft: Draft) {
   </div>
 }
 
-view PartFields(draft: Draft, at: Size, part: Part) {
-  live species = identify(part.gait())
-  live offered =
-    Species.all.filter(it => draft.offer(at, it.gait(), notebook.collection) is not none)
+view PartFields(at: Size, row: Row) {
+  live species = identify(row.part.gait())
+  live offered = Species.all.filter(it => row.offer(it.gait(), notebook.collection) is not none)
 
   fn remove(click: PointerEvent) {
     double_taps.drop_second(click)
@@ -64,14 +63,14 @@ view PartFields(draft: Draft, at: Size, part: Part) {
     </select>
     <select
       aria-label="Note of part {at + 1}"
-      value={part.note}
+      value={row.part.note}
       on.change={shelf.change(it => it.set_note(at, value))}
     >
       for note in 0..tread_count { <option value={note}>{note_name(note)}</option> }
     </select>
     <select
       aria-label="Loudness of part {at + 1}"
-      value={part.loudness}
+      value={row.part.loudness}
       on.change={shelf.change(it => it.set_loudness(at, value))}
     >
       for loudness in Loudness.all { <option value={loudness.name}>{loudness.label}</option> }
@@ -79,7 +78,7 @@ view PartFields(draft: Draft, at: Size, part: Part) {
     <IconButton label="Remove part {at + 1}" on.click={remove(event)}>
       <Icon name={icons.x}/>
     </IconButton>
-    <PartThrow at={at} part={part}/>
+    <PartThrow at={at} part={row.part}/>
   </li>
 }
 
